@@ -1,0 +1,3 @@
+// Fixed-point numbers with 64 integer bits and 64 fraction bits.
+
+pub module
