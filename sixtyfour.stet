@@ -1,3 +1,132 @@
 // Fixed-point numbers with 64 integer bits and 64 fraction bits.
+//
+// Only integer instructions are used, so every machine gets the same bits. The arithmetic never
+// touches the heap, and it fails instead of wrapping.
 
 pub module
+
+import u128 { U128 }
+
+// A signed number from -2^63 to just below 2^63, counted in units of 2^-64. The count is an i128
+// and not a U128 so that `<` puts the negative numbers first.
+pub type Fixed { pub readonly units: i128 }
+
+Fixed is Ordered
+
+pub type MathError = overflow
+
+MathError is Shown {
+  fn text(self) -> Text {
+    match self {
+      :overflow => "the result doesn't fit in a 64.64 number"
+    }
+  }
+}
+
+pub const zero: Fixed = Fixed { units: 0 }
+pub const one: Fixed = Fixed { units: 1 << 64 }
+
+// One unit in the last place, which is 2^-64.
+pub const unit: Fixed = Fixed { units: 1 }
+
+pub const min_value: Fixed = Fixed { units: i128.min_value() }
+pub const max_value: Fixed = Fixed { units: i128.max_value() }
+
+// Whether a Fixed can hold this many units.
+spec fn fits(units: Int) -> Bool { -(1 << 127) <= units < 1 << 127 }
+
+// Every Int fits, so this can't fail.
+pub fn Fixed.from_int(n: Int) -> Fixed {
+  claim never allocates
+  claim never frees
+  claim never panics
+  claim result.units == n * (1 << 64)
+
+  Fixed { units: i128(n) << 64 }
+}
+
+// Returns the number that is `units` times 2^-64.
+pub fn Fixed.from_units(units: i128) -> Fixed { Fixed { units } }
+
+// Returns the number whose raw form is `bits`. Every U128 is the raw form of one number.
+pub fn Fixed.from_bits(bits: U128) -> Fixed {
+  claim never allocates
+  claim never frees
+  claim never panics
+  claim result.bits() == bits
+
+  Fixed { units: bits.wrap_to_i128() }
+}
+
+// Returns the raw form, to save, send or hash. It's in two's complement, with the integer bits in
+// `high` and the fraction bits in `low`.
+pub fn Fixed.bits(self) -> U128 {
+  claim never allocates
+  claim never frees
+  claim never panics
+  claim result.value() == if @units < 0 { @units + (1 << 128) } else { @units }
+
+  u128.wrap(@units)
+}
+
+// Returns the largest integer that doesn't exceed the number, so -1.5 gives -2.
+pub fn Fixed.floor(self) -> Int {
+  claim never allocates
+  claim never frees
+  claim never panics
+  claim result * (1 << 64) <= @units < (result + 1) * (1 << 64)
+
+  Int(@units >> 64)
+}
+
+// Returns the exact sum.
+pub fn Fixed.add(self, other: Fixed) -> Fixed fails MathError {
+  claim never allocates
+  claim never frees
+  claim never panics
+  claim if fits(@units + other.units) {
+    succeeds and result.units == @units + other.units
+  } else {
+    fails :overflow
+  }
+
+  Fixed { units: @units.checked_add(other.units) else fail :overflow }
+}
+
+// Returns the exact difference.
+pub fn Fixed.sub(self, other: Fixed) -> Fixed fails MathError {
+  claim never allocates
+  claim never frees
+  claim never panics
+  claim if fits(@units - other.units) {
+    succeeds and result.units == @units - other.units
+  } else {
+    fails :overflow
+  }
+
+  Fixed { units: @units.checked_sub(other.units) else fail :overflow }
+}
+
+// Flips the sign. Only `min_value` overflows.
+pub fn Fixed.neg(self) -> Fixed fails MathError {
+  claim never allocates
+  claim never frees
+  claim never panics
+  claim if fits(-@units) { succeeds and result.units == -@units } else { fails :overflow }
+
+  zero.sub(self)
+}
+
+// Drops the sign. Only `min_value` overflows.
+pub fn Fixed.abs(self) -> Fixed fails MathError {
+  claim never allocates
+  claim never frees
+  claim never panics
+  claim if fits(-@units) {
+    succeeds and result.units == max(@units, -@units)
+  } else {
+    fails :overflow
+  }
+
+  if @units < 0 { @neg() } else { self }
+}
