@@ -35,6 +35,16 @@ pub const max_value: Fixed = Fixed { units: i128.max_value() }
 // Whether a Fixed can hold this many units.
 spec fn fits(units: Int) -> Bool { -(1 << 127) <= units < 1 << 127 }
 
+// Whether `units` is the integer nearest to n / d, or the even one of two that are equally near.
+spec fn is_nearest(units: Int, n: Int, d: Int) -> Bool {
+  twice_gap = 2 * max(units * d - n, n - units * d)
+  twice_gap < max(d, -d) or (twice_gap == max(d, -d) and units % 2 == 0)
+}
+
+// Whether n / d rounds to a count of units that fits, for a positive d. The least count is even
+// and the greatest is odd, so a tie rounds inward at the bottom and outward at the top.
+spec fn nearest_fits(n: Int, d: Int) -> Bool { -(1 << 128) * d - d <= 2 * n < (1 << 128) * d - d }
+
 // Every Int fits, so this can't fail.
 pub fn Fixed.from_int(n: Int) -> Fixed {
   claim never allocates
@@ -129,4 +139,30 @@ pub fn Fixed.abs(self) -> Fixed fails MathError {
   }
 
   if @units < 0 { @neg() } else { self }
+}
+
+// Returns the number that's nearest to the true product. A tie goes to the even one.
+pub fn Fixed.mul(self, other: Fixed) -> Fixed fails MathError {
+  claim never allocates
+  claim never frees
+  claim never panics
+  claim if nearest_fits(@units * other.units, 1 << 64) {
+    succeeds and is_nearest(result.units, @units * other.units, 1 << 64)
+  } else {
+    fails :overflow
+  }
+
+  // This is long multiplication on two words. Only the high words are signed, so it needs no
+  // branch on the signs. Adding half a unit to the lowest product rounds to nearest, with ties up.
+  (a_high, a_low) = (@floor(), u64.wrap(@units))
+  (b_high, b_low) = (other.floor(), u64.wrap(other.units))
+  lowest = u128.mul_wide(a_low, b_low).wrapping_add(U128 { low: 1 << 63 })
+  first_cross = i128(a_high) * b_low + lowest.high
+  second_cross = i128(b_high) * a_low + u64.wrap(first_cross)
+  highest = i128(a_high) * b_high + (first_cross >> 64) + (second_cross >> 64)
+
+  whole = Int.of(highest) else fail :overflow
+  var fraction = u64.wrap(second_cross)
+  if lowest.low == 0 { fraction &= ~1 }  // It was a tie, so an odd answer goes back down.
+  Fixed { units: (i128(whole) << 64) + fraction }
 }
