@@ -19,3 +19,6 @@ A *unit* is 2^-64, the gap between one number and the next.
 5. exp2 never goes down when its argument goes up.
 6. Arithmetic never allocates or frees memory, so it can't pause my frame.
 7. The same inputs give me the same bits on every machine.
+
+## Other rules
+- Zero divided by zero is `:division_by_zero`, like anything else divided by zero.

@@ -6,6 +6,7 @@
 pub module
 
 import u128 { U128 }
+import ./kernels/quotient
 
 // A signed number from -2^63 to just below 2^63, counted in units of 2^-64. The count is an i128
 // and not a U128 so that `<` puts the negative numbers first.
@@ -13,12 +14,13 @@ pub type Fixed { pub readonly units: i128 }
 
 Fixed is Ordered
 
-pub type MathError = overflow
+pub type MathError = overflow | division_by_zero
 
 MathError is Shown {
   fn text(self) -> Text {
     match self {
       :overflow => "the result doesn't fit in a 64.64 number"
+      :division_by_zero => "division by zero"
     }
   }
 }
@@ -165,4 +167,40 @@ pub fn Fixed.mul(self, other: Fixed) -> Fixed fails MathError {
   var fraction = u64.wrap(second_cross)
   if lowest.low == 0 { fraction &= ~1 }  // It was a tie, so an odd answer goes back down.
   Fixed { units: (i128(whole) << 64) + fraction }
+}
+
+// Returns the number that's nearest to the true quotient. A tie goes to the even one.
+pub fn Fixed.div(self, by: Fixed) -> Fixed fails MathError {
+  claim never allocates
+  claim never frees
+  claim never panics
+  claim if by.units == 0 { fails :division_by_zero } else { succeeds or fails :overflow }
+  tested claim if by.units != 0 {
+    succeeds == nearest_fits(@units * by.units.sign() * (1 << 64), max(by.units, -by.units))
+  }
+
+  tested claim if succeeds { is_nearest(result.units, @units * (1 << 64), by.units) }
+
+  if by.units == 0 { fail :division_by_zero }
+  magnitude = quotient.nearest(@magnitude(), by.magnitude()) else fail :overflow
+  is_negative = (@units ^ by.units) < 0
+  largest = max_value.bits().wrapping_add(U128 { low: u64(is_negative) })
+  if largest.less(magnitude) { fail :overflow }
+  Fixed.from_bits(negated_if(is_negative, magnitude))
+}
+
+// Returns the count of units without its sign. Unlike `abs`, this has room for `min_value`.
+inline fn Fixed.magnitude(self) -> U128 {
+  claim result.value() == max(@units, -@units)
+
+  negated_if(@units < 0, @bits())
+}
+
+// Negates in two's complement. It has no branch, since signs are hard to predict.
+inline fn negated_if(is_negated: Bool, bits: U128) -> U128 {
+  claim result.value()
+    == if is_negated and bits != u128.zero { (1 << 128) - bits.value() } else { bits.value() }
+
+  mask = u128.wrap(-Int(is_negated))
+  bits.bit_xor(mask).wrapping_sub(mask)
 }

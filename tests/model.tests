@@ -14,6 +14,10 @@ pub fn mul(a: Fixed, b: Fixed) -> Outcome {
   nearest(units(a).mul(units(b)), Integer.from_int(1).shl(64))
 }
 
+pub fn div(a: Fixed, b: Fixed) -> Outcome {
+  if b.units == 0 { :failure(:division_by_zero) } else { nearest(units(a).shl(64), units(b)) }
+}
+
 fn units(x: Fixed) -> Integer { Integer.from_i128(x.units) }
 
 // Rounds n / d to a whole count of units.

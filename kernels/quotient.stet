@@ -1,0 +1,57 @@
+// Long division of unsigned 64.64 numbers, a word at a time.
+import u128 { U128 }
+
+// Returns n * 2^64 / d rounded to nearest, with ties to even, or none if that needs over 128 bits.
+pub inline fn nearest(n: U128, d: U128) -> U128? {
+  require d != u128.zero
+
+  if d.high == 0 {
+    if n.high >= d.low { return none }
+    (high, carried) = n.high.div_wide(n.low, d.low)
+    (low, remainder) = carried.div_wide(0, d.low)
+    return rounded(U128 { high, low }, U128 { low: remainder }, d)
+  }
+
+  // Shifting both until the divisor's top bit is set makes its high word a good guide to it.
+  shift = d.high.leading_zeros()
+  divisor = U128 { high: shifted_in(d.high, d.low, shift), low: d.low <<% shift }
+  top = U128 { high: shifted_in(0, n.high, shift), low: shifted_in(n.high, n.low, shift) }
+  (high, carried) = divide_step(top, n.low <<% shift, divisor)
+  (low, remainder) = divide_step(carried, 0, divisor)
+  rounded(U128 { high, low }, remainder, divisor)
+}
+
+// Shifts `word` left, and fills the gap with the top bits of `next`.
+inline fn shifted_in(word: u64, next: u64, shift: Int) -> u64 {
+  require 0 <= shift < 64
+
+  (word <<% shift) | ((next >> 1) >> (63 - shift))
+}
+
+// Divides the three words of `top` and `next` by d, and returns the quotient and the remainder.
+// This is one step of Knuth's Algorithm D. It needs `top` to be below d, and d's top bit to be set.
+inline fn divide_step(top: U128, next: u64, d: U128) -> (u64, U128) {
+  // Dividing by the high word alone gives a guess that's at most 2 too large. The remainder that
+  // goes with that guess is `left - owed`.
+  var guess: u64 = 0, left = U128 { high: top.low, low: next }, owed = U128 { high: d.low }
+  if top.high < d.high {
+    (guess, left.high) = top.high.div_wide(top.low, d.high)
+    owed = u128.mul_wide(guess, d.low)
+  }  // Otherwise the guess is 2^64, which is 0 in a word, and is always too large.
+
+  // The first correction is needed too often to predict, so it uses a mask and not a branch.
+  is_over = left.less(owed)
+  mask = 0 -% u64(is_over)
+  shortfall = owed.wrapping_sub(left)
+  remainder = U128 { high: d.high & mask, low: d.low & mask }.wrapping_sub(shortfall)
+  if is_over & d.less(shortfall) { return (guess -% 2, remainder.wrapping_add(d)) }
+  (guess +% mask, remainder)
+}
+
+// Adds 1 to the quotient if the remainder is over half of d, or is half and the quotient is odd.
+// That can't wrap, because a quotient of 128 bits is at most 2^128 - 2^64 / d, with d below 2^64.
+inline fn rounded(quotient: U128, remainder: U128, d: U128) -> U128 {
+  lacking = d.wrapping_sub(remainder)
+  goes_up = lacking.less(remainder.wrapping_add(U128 { low: quotient.low & 1 }))
+  quotient.wrapping_add(U128 { low: u64(goes_up) })
+}
