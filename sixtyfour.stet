@@ -7,6 +7,7 @@ pub module
 
 import u128 { U128 }
 import ./kernels/quotient
+import ./kernels/root
 
 // A signed number from -2^63 to just below 2^63, counted in units of 2^-64. The count is an i128
 // and not a U128 so that `<` puts the negative numbers first.
@@ -14,13 +15,15 @@ pub type Fixed { pub readonly units: i128 }
 
 Fixed is Ordered
 
-pub type MathError = overflow | division_by_zero
+// `out_of_domain` means that there's no true result, as with the square root of a negative number.
+pub type MathError = overflow | division_by_zero | out_of_domain
 
 MathError is Shown {
   fn text(self) -> Text {
     match self {
       :overflow => "the result doesn't fit in a 64.64 number"
       :division_by_zero => "division by zero"
+      :out_of_domain => "the function isn't defined for that number"
     }
   }
 }
@@ -187,6 +190,19 @@ pub fn Fixed.div(self, by: Fixed) -> Fixed fails MathError {
   largest = max_value.bits().wrapping_add(U128 { low: u64(is_negative) })
   if largest.less(magnitude) { fail :overflow }
   Fixed.from_bits(negated_if(is_negative, magnitude))
+}
+
+// Returns the largest number whose exact square doesn't exceed this one.
+pub fn Fixed.sqrt(self) -> Fixed fails MathError {
+  claim never allocates
+  claim never frees
+  claim if @units < 0 { fails :out_of_domain } else { succeeds }
+  tested claim if succeeds {
+    result.units * result.units <= @units * (1 << 64) < (result.units + 1) * (result.units + 1)
+  }
+
+  if @units < 0 { fail :out_of_domain }
+  Fixed.from_bits(root.floor(@bits()))
 }
 
 // Returns the count of units without its sign. Unlike `abs`, this has room for `min_value`.

@@ -18,6 +18,12 @@ pub fn div(a: Fixed, b: Fixed) -> Outcome {
   if b.units == 0 { :failure(:division_by_zero) } else { nearest(units(a).shl(64), units(b)) }
 }
 
+pub fn sqrt(x: Fixed) -> Outcome {
+  if x.units < 0 { return :failure(:out_of_domain) }
+  root = units(x).magnitude.shl(64).sqrt().to_integer()
+  :number(Fixed.from_units(root.to_i128() else panic("a root is below 2^96")))
+}
+
 fn units(x: Fixed) -> Integer { Integer.from_i128(x.units) }
 
 // Rounds n / d to a whole count of units.

@@ -38,3 +38,11 @@ pub fn any_number(edit rng: Rng) -> Fixed {
   low = any_word(edit rng)
   Fixed.from_units(U128 { high, low }.wrap_to_i128() >> rng.below(128))
 }
+
+// Returns a number of any size that's above zero.
+pub fn any_positive(edit rng: Rng) -> Fixed {
+  loop {
+    x = any_number(edit rng)
+    if x.units > 0 { return x }
+  }
+}
