@@ -6,6 +6,7 @@
 pub module
 
 import u128 { U128 }
+import ./kernels/logarithm
 import ./kernels/quotient
 import ./kernels/root
 
@@ -203,6 +204,16 @@ pub fn Fixed.sqrt(self) -> Fixed fails MathError {
 
   if @units < 0 { fail :out_of_domain }
   Fixed.from_bits(root.floor(@bits()))
+}
+
+// Returns the base-two logarithm, to within one unit. It's exact for a power of two.
+pub fn Fixed.log2(self) -> Fixed fails MathError {
+  claim never allocates
+  claim never frees
+  claim if @units <= 0 { fails :out_of_domain } else { succeeds }
+
+  if @units <= 0 { fail :out_of_domain }
+  Fixed { units: logarithm.log2(@bits()) }
 }
 
 // Returns the count of units without its sign. Unlike `abs`, this has room for `min_value`.

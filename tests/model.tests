@@ -1,6 +1,6 @@
 // Slow and obvious versions of the arithmetic, on integers of any size. They're written from
 // SPEC.md, and call none of the package's arithmetic.
-import big { Integer }
+import big { Integer, Nat }
 import sixtyfour { Fixed, MathError }
 
 pub type Outcome = number(Fixed) | failure(MathError)
@@ -22,6 +22,34 @@ pub fn sqrt(x: Fixed) -> Outcome {
   if x.units < 0 { return :failure(:out_of_domain) }
   root = units(x).magnitude.shl(64).sqrt().to_integer()
   :number(Fixed.from_units(root.to_i128() else panic("a root is below 2^96")))
+}
+
+// The models of log2 and exp2 give this many bits below the last place of a Fixed.
+const extra_bits = 32
+
+// They work to this many places, so that what they lose on the way doesn't reach those bits.
+const places = 256
+
+// Returns how far `answer` is from the true log2 of x, in thousandths of a unit, rounded up.
+pub fn log2_error(x: Fixed, answer: Fixed) -> Int {
+  require x.units > 0
+
+  // Squaring doubles a logarithm, so each square of a number in [1, 2) shows one more bit of it.
+  exponent = units(x).magnitude.bit_length() - 1
+  var m = units(x).magnitude.shl(places - exponent), logarithm = Integer.from_int(exponent - 64)
+  for _ in 0..64 + extra_bits {
+    m = m.mul(m).shr(places)
+    bit = Int(m.has_bit(places + 1))
+    m = m.shr(bit)
+    logarithm = logarithm.shl(1).add_int(bit)
+  }
+
+  thousandths_apart(answer, logarithm)
+}
+
+fn thousandths_apart(answer: Fixed, exact: Integer) -> Int {
+  gap = units(answer).shl(extra_bits).sub(exact).abs()
+  gap.mul_int(1000).shr(extra_bits).add_int(1).to_int() else panic("the answer is wildly wrong")
 }
 
 fn units(x: Fixed) -> Integer { Integer.from_i128(x.units) }

@@ -1,0 +1,63 @@
+// The base-two logarithm of an unsigned 64.64 number.
+//
+// The input is 2^e * m, with m in [1, 2). A table gives a c that makes m * c = 1 + t / 256, with t
+// in [0, 1). The answer is then e - log2(c) + log2(1 + t / 256), and the last is a short
+// polynomial.
+//
+// The sum is made in units of 2^-71. It's off by under 15 of those: 1.5 from cutting t to a word,
+// 4 from rounding the coefficients, 8 from the products, 0.5 from the table and 0.1 from the terms
+// that are left out. That's 0.12 of the result's unit, and the last rounding adds 0.5.
+import u128 { U128 }
+import ./series
+
+// `reciprocal` is c in units of 2^-63, and `logarithm` is -log2(c) in units of 2^-71.
+type Step { reciprocal: u64, logarithm: U128 }
+
+// There's a step for each value of the first 8 bits of m's fraction.
+const steps: [Step; 256] = step_table()
+
+// Entry k - 1 is 1 / (k * 256^k * ln 2), in units of 2^-71. Their signs alternate in the sum.
+const coefficients: [u64; 8] = coefficient_table()
+
+// Returns log2(x * 2^-64) in units of 2^-64.
+pub inline fn log2(x: U128) -> i128 {
+  require x != u128.zero
+
+  zeros = x.leading_zeros()
+  m = x.shl(zeros)
+  step = steps[u8.wrap(m.high >> 55)]
+
+  // This is m * c in units of 2^-126. Its leading 1 and the 8 zeros after that lie above t.
+  product = u128.mul_wide(m.high, step.reciprocal)
+    .wrapping_add(U128 { low: m.low.mul_high(step.reciprocal) })
+  t = product.shr(54).low
+
+  var sum: u64 = 0
+  for k in reverse 0..8 { sum = t.mul_high(coefficients[k] - sum) }
+
+  fraction = (step.logarithm.wrap_to_i128() + sum + (1 << 6)) >> 7
+  (i128(63 - zeros) << 64) + fraction
+}
+
+fn step_table() -> [Step; 256] {
+  ln_two = series.ln_two()
+  var entries = [Step { reciprocal: 0, logarithm: u128.zero }; 256]
+  for i in 0..256 {
+    // Rounding c up keeps m * c from falling below 1.
+    reciprocal = u64(((i128(1) << 71) + 255 + i) / (256 + i))
+    logarithm = series.divide(series.ln_ratio(1 << 63, reciprocal), ln_two)
+    entries[i] = Step { reciprocal, logarithm: series.rounded(logarithm, 71) }
+  }
+
+  entries
+}
+
+fn coefficient_table() -> [u64; 8] {
+  log2_of_e = series.divide(series.one(), series.ln_two())
+  var entries = [u64(0); 8]
+  for k in 1..=8 {
+    entries[k - 1] = series.rounded_word(series.divide_by(log2_of_e, u64(k)).shr(8 * k), 71)
+  }
+
+  entries
+}
