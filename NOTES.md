@@ -24,3 +24,4 @@ A *unit* is 2^-64, the gap between one number and the next.
 - Zero divided by zero is `:division_by_zero`, like anything else divided by zero.
 - The square root of a negative number, and log2 of one that isn't positive, are `:out_of_domain`.
 - log2 isn't promised to be monotonic. Between two very close inputs it can go down by one unit.
+- exp2 never reports underflow. Below -65 its result is zero, which is still within a unit.

@@ -6,6 +6,7 @@
 pub module
 
 import u128 { U128 }
+import ./kernels/exponential
 import ./kernels/logarithm
 import ./kernels/quotient
 import ./kernels/root
@@ -214,6 +215,17 @@ pub fn Fixed.log2(self) -> Fixed fails MathError {
 
   if @units <= 0 { fail :out_of_domain }
   Fixed { units: logarithm.log2(@bits()) }
+}
+
+// Returns two to this power, to within one unit. It's exact for a whole power from -64 to 62, and
+// it never decreases as the power grows. A result that's too small to hold is zero.
+pub fn Fixed.exp2(self) -> Fixed fails MathError {
+  claim never allocates
+  claim never frees
+  claim if @units >= 63 * (1 << 64) { fails :overflow } else { succeeds and result.units >= 0 }
+
+  if @floor() >= 63 { fail :overflow }
+  Fixed.from_bits(exponential.exp2(@floor(), u64.wrap(@units)))
 }
 
 // Returns the count of units without its sign. Unlike `abs`, this has room for `min_value`.

@@ -47,6 +47,34 @@ pub fn log2_error(x: Fixed, answer: Fixed) -> Int {
   thousandths_apart(answer, logarithm)
 }
 
+// Entry k is 2 to the power 2^-(k + 1). Each is the square root of the one before.
+const roots_of_two: List<Nat> = repeated_roots()
+
+fn repeated_roots() -> List<Nat> {
+  var roots = List<Nat>(), root = Nat.from_u64(2).shl(places)
+  for _ in 0..64 {
+    root = root.shl(places).sqrt()
+    roots.push(root)
+  }
+
+  roots
+}
+
+// Returns how far `answer` is from the true exp2 of x, in thousandths of a unit, rounded up.
+pub fn exp2_error(x: Fixed, answer: Fixed) -> Int {
+  require x.units >> 64 < 63
+
+  // Each bit of the fraction that's set multiplies the power by one root of two.
+  var power = Nat.from_u64(1).shl(places)
+  for k, root in roots_of_two {
+    if ((x.units >> (63 - k)) & 1) == 1 { power = power.mul(root).shr(places) }
+  }
+
+  // Any shift past the top bit leaves 0, so a longer one needn't be made.
+  shift = min(places - 64 - extra_bits - (x.units >> 64), places + 1)
+  thousandths_apart(answer, power.shr(Int(shift)).to_integer())
+}
+
 fn thousandths_apart(answer: Fixed, exact: Integer) -> Int {
   gap = units(answer).shl(extra_bits).sub(exact).abs()
   gap.mul_int(1000).shr(extra_bits).add_int(1).to_int() else panic("the answer is wildly wrong")

@@ -1,0 +1,89 @@
+// Two to the power of a 64.64 number.
+//
+// The exponent is e + (i + t) / 256, for whole e and i and a t in [0, 1). A table gives 2^(i / 256)
+// and a polynomial gives 2^(t / 256) - 1. Together they make a mantissa in [1, 2), which e shifts.
+//
+// The largest results have 127 bits, which all have to be right. So the mantissa is made in units
+// of 2^-127, and until it's rounded down it's off by under 0.6 of those: 0.5 from the table, and
+// under 0.1 from the polynomial and its product, which have 8 more bits. That's at most 0.3 of the
+// result's unit, and the last rounding adds 0.5.
+//
+// That's also why the result never decreases. One more unit in the exponent adds over 2^62 units to
+// the true mantissa, which no error can undo, and rounding keeps numbers in order.
+import big { Nat }
+import u128 { U128 }
+import ./series
+
+// Entry i is 2^(i / 256), in units of 2^-127.
+const powers: [U128; 256] = power_table()
+
+// The coefficient of t^k is (ln 2 / 256)^k / k!, in units of 2^-136. Those of t^1 to t^7 need two
+// words, those of t^8 to t^12 fit in one, and the rest are too small to count.
+type Coefficients { wide: [U128; 7], narrow: [u64; 5] }
+
+const coefficients: Coefficients = coefficient_table()
+
+// Returns 2^(whole + fraction * 2^-64) in units of 2^-64.
+pub inline fn exp2(whole: Int, fraction: u64) -> U128 {
+  require whole < 63
+
+  if whole < -65 { return u128.zero }  // The true value is below half a unit.
+  halves = mantissa(fraction).shr(62 - whole)
+  halves.wrapping_add(U128 { low: 1 }).shr(1)
+}
+
+// Returns 2^(fraction * 2^-64) in units of 2^-127. No sum here wraps, since the polynomial stays
+// below 0.7 * 2^128, and the mantissa is at least 2^63 short of 2^128.
+inline fn mantissa(fraction: u64) -> U128 {
+  power = powers[fraction >> 56]
+  t = fraction <<% 8
+
+  var tail: u64 = 0
+  for k in reverse 0..5 { tail = t.mul_high(coefficients.narrow[k] + tail) }
+  var growth = U128 { low: tail }
+  for k in reverse 0..7 {
+    growth = scaled(coefficients.wide[k].wrapping_add(growth), t)
+  }
+
+  // This is power * growth in units of 2^-135. The product of their low words is less than one.
+  gain = scaled(power, growth.high).wrapping_add(U128 { low: power.high.mul_high(growth.low) })
+  power.wrapping_add(gain.shr(8))
+}
+
+// Returns x * factor / 2^64, rounded down.
+inline fn scaled(x: U128, factor: u64) -> U128 {
+  u128.mul_wide(x.high, factor).wrapping_add(U128 { low: x.low.mul_high(factor) })
+}
+
+// Returns the terms of the series for 2^(1 / 256), from the constant 1 to the last that isn't 0.
+fn step_terms() -> List<Nat> {
+  rate = series.ln_two().shr(8)
+  var terms = List<Nat>(), term = series.one()
+  while not term.is_zero() {
+    terms.push(term)
+    term = series.divide_by(series.multiply(term, rate), u64(terms.size))
+  }
+
+  terms
+}
+
+fn power_table() -> [U128; 256] {
+  var step = Nat.zero()
+  for term in step_terms() { step = step.add(term) }
+
+  var entries = [u128.zero; 256], power = series.one()
+  for i in 0..256 {
+    entries[i] = series.rounded(power, 127)
+    power = series.multiply(power, step)
+  }
+
+  entries
+}
+
+fn coefficient_table() -> Coefficients {
+  terms = step_terms()
+  var wide = [u128.zero; 7], narrow = [u64(0); 5]
+  for k in 0..7 { wide[k] = series.rounded(terms[1 + k], 136) }
+  for k in 0..5 { narrow[k] = series.rounded_word(terms[8 + k], 136) }
+  Coefficients { wide, narrow }
+}
