@@ -6,6 +6,7 @@
 pub module
 
 import u128 { U128 }
+import ./kernels/digits
 import ./kernels/exponential
 import ./kernels/logarithm
 import ./kernels/quotient
@@ -188,10 +189,7 @@ pub fn Fixed.div(self, by: Fixed) -> Fixed fails MathError {
 
   if by.units == 0 { fail :division_by_zero }
   magnitude = quotient.nearest(@magnitude(), by.magnitude()) else fail :overflow
-  is_negative = (@units ^ by.units) < 0
-  largest = max_value.bits().wrapping_add(U128 { low: u64(is_negative) })
-  if largest.less(magnitude) { fail :overflow }
-  Fixed.from_bits(negated_if(is_negative, magnitude))
+  with_sign((@units ^ by.units) < 0, magnitude) else fail :overflow
 }
 
 // Returns the largest number whose exact square doesn't exceed this one.
@@ -226,6 +224,59 @@ pub fn Fixed.exp2(self) -> Fixed fails MathError {
 
   if @floor() >= 63 { fail :overflow }
   Fixed.from_bits(exponential.exp2(@floor(), u64.wrap(@units)))
+}
+
+// Reads a decimal such as "-12.375", with any number of digits and no exponent. The result is the
+// nearest number, and a tie goes to the even one.
+pub fn Fixed.parse(text: Str) -> Fixed fails ParseError {
+  claim never allocates
+  claim never frees
+
+  is_negative = text.starts_with("-")
+  unsigned = text.strip_prefix("-") else text.trim_prefix("+")
+  (whole_digits, after_point) = unsigned.cut('.')
+  fraction_digits = after_point else ""
+  if whole_digits.is_empty() and fraction_digits.is_empty() { fail :malformed }
+  if not (is_digits(whole_digits) and is_digits(fraction_digits)) { fail :malformed }
+
+  whole = if whole_digits.is_empty() { 0 } else { whole_digits.to_u64() else fail :too_large }
+  fraction = u128.wrap(digits.read_fraction(fraction_digits))
+  magnitude = U128 { high: whole }.checked_add(fraction) else fail :too_large
+  with_sign(is_negative, magnitude) else fail :too_large
+}
+
+pub Fixed is Shown {
+  // Returns the shortest decimal that `parse` reads back as this number.
+  fn text(self) -> Text {
+    tested claim Fixed.parse(result) == self
+
+    magnitude = @magnitude()
+    var out = if @units < 0 { "-{magnitude.high}" } else { "{magnitude.high}" }
+    if magnitude.low != 0 {
+      out.push('.')
+      digits.write_fraction(edit out, magnitude.low)
+    }
+
+    out
+  }
+}
+
+// Formats such as JSON write a Fixed as a string, so that no reader takes it for a float.
+pub Fixed is FromText {
+  misfit = "must be a decimal that fits in a 64.64 number"
+
+  fn read(text: Str) -> Fixed? {
+    Fixed.parse(text) catch _ { return none }
+  }
+}
+
+fn is_digits(text: [u8]) -> Bool { text.all(byte => byte.is_digit()) }
+
+// Returns the number that has this sign and this many units, or none if it doesn't fit.
+inline fn with_sign(is_negative: Bool, magnitude: U128) -> Fixed? {
+  largest = max_value.bits().wrapping_add(U128 { low: u64(is_negative) })
+  if largest.less(magnitude) { return none }
+  Fixed.from_bits(negated_if(is_negative, magnitude))
 }
 
 // Returns the count of units without its sign. Unlike `abs`, this has room for `min_value`.

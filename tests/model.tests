@@ -24,6 +24,11 @@ pub fn sqrt(x: Fixed) -> Outcome {
   :number(Fixed.from_units(root.to_i128() else panic("a root is below 2^96")))
 }
 
+// Returns the number nearest to n / 10^decimals.
+pub fn decimal(n: Integer, decimals: Size) -> Outcome {
+  nearest(n.shl(64), Integer.from_int(10).pow(decimals))
+}
+
 // The models of log2 and exp2 give this many bits below the last place of a Fixed.
 const extra_bits = 32
 

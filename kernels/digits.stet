@@ -1,0 +1,37 @@
+// Converts the fraction of a 64.64 number to decimal digits, and back.
+
+// Appends the fewest digits that `read_fraction` takes back to `fraction`, which is at most 20.
+pub fn write_fraction(edit out: Text, fraction: u64) {
+  // This is Steele and White's method. `rest` is what the digits so far leave out, and `margin` is
+  // half a unit. Both count 2^-65 of the last digit's place.
+  place = i128(1) << 65
+  var rest = i128(fraction) * 2, margin: i128 = 1
+  for _ in 0..20 {
+    digit = Int((rest * 10) >> 65)
+    (rest, margin) = ((rest * 10) & (place - 1), margin * 10)
+    if rest < margin or place - rest < margin {
+      // A 9 never goes up here, or the digit before it would have been the last.
+      out.add_int(digit + Int(2 * rest > place))
+      return
+    }
+
+    out.add_int(digit)
+  }
+}
+
+// Returns the count of 2^-64 that's nearest to 0.digits, with ties to even. It may be 2^64.
+pub fn read_fraction(digits: [u8]) -> i128 {
+  require digits.all(digit => digit.is_digit())
+
+  // Going from the last digit to the first, each one is put in front and the whole is divided by
+  // 10. Rounding down each time gives the same as rounding down once, however many there are.
+  var halves: i128 = 0, is_exact = true
+  for digit in reverse digits {
+    tenfold = (i128(digit - '0') << 65) + halves
+    halves = tenfold / 10
+    if halves * 10 != tenfold { is_exact = false }
+  }
+
+  is_tie_above_even = is_exact and halves % 4 == 1
+  if is_tie_above_even { halves / 2 } else { (halves + 1) / 2 }
+}
