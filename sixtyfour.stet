@@ -212,7 +212,7 @@ pub fn Fixed.log2(self) -> Fixed fails MathError {
   claim if @units <= 0 { fails :out_of_domain } else { succeeds }
 
   if @units <= 0 { fail :out_of_domain }
-  Fixed { units: logarithm.log2(@bits()) }
+  Fixed.from_bits(logarithm.log2(@bits()))
 }
 
 // Returns two to this power, to within one unit. It's exact for a whole power from -64 to 62, and

@@ -10,7 +10,8 @@
 import u128 { U128 }
 import ./series
 
-// `reciprocal` is c in units of 2^-63, and `logarithm` is -log2(c) in units of 2^-71.
+// `reciprocal` is c in units of 2^-63, and `logarithm` is -log2(c) in units of 2^-71. That
+// has half of the result's unit added to it, so that the last shift rounds to nearest.
 type Step { reciprocal: u64, logarithm: U128 }
 
 // There's a step for each value of the first 8 bits of m's fraction.
@@ -19,8 +20,8 @@ const steps: [Step; 256] = step_table()
 // Entry k - 1 is 1 / (k * 256^k * ln 2), in units of 2^-71. Their signs alternate in the sum.
 const coefficients: [u64; 8] = coefficient_table()
 
-// Returns log2(x * 2^-64) in units of 2^-64.
-pub inline fn log2(x: U128) -> i128 {
+// Returns log2(x * 2^-64) in units of 2^-64, in two's complement.
+pub inline fn log2(x: U128) -> U128 {
   require x != u128.zero
 
   zeros = x.leading_zeros()
@@ -35,18 +36,22 @@ pub inline fn log2(x: U128) -> i128 {
   var sum: u64 = 0
   for k in reverse 0..8 { sum = t.mul_high(coefficients[k] - sum) }
 
-  fraction = (step.logarithm.wrap_to_i128() + sum + (1 << 6)) >> 7
-  (i128(63 - zeros) << 64) + fraction
+  fraction = step.logarithm.wrapping_add(U128 { low: sum }).shr(7)
+  U128 { high: u64.wrap(63 - zeros) }.wrapping_add(fraction)
 }
 
 fn step_table() -> [Step; 256] {
   ln_two = series.ln_two()
+  half_unit = U128 { low: 1 << 6 }
   var entries = [Step { reciprocal: 0, logarithm: u128.zero }; 256]
   for i in 0..256 {
     // Rounding c up keeps m * c from falling below 1.
     reciprocal = u64(((i128(1) << 71) + 255 + i) / (256 + i))
     logarithm = series.divide(series.ln_ratio(1 << 63, reciprocal), ln_two)
-    entries[i] = Step { reciprocal, logarithm: series.rounded(logarithm, 71) }
+    entries[i] = Step {
+      reciprocal,
+      logarithm: series.rounded(logarithm, 71).wrapping_add(half_unit),
+    }
   }
 
   entries

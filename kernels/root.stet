@@ -48,8 +48,8 @@ inline fn estimate(m: U128) -> U128 {
   }
 
   // One step of Newton's method adds (a - root^2) / (2 sqrt(a)). The residual is below 2^71, and
-  // dropping its low 16 bits lets it fit a word.
+  // cutting both factors down to Ints makes their product one instruction.
   residual = m.shr(4).wrapping_sub(u128.mul_wide(root, root)).wrap_to_i128()
-  correction = (i128(Int(residual >> 16)) * inverse) >> 45
+  correction = (i128(Int(residual >> 16)) * Int(inverse >> 1)) >> 44
   U128 { high: root }.wrapping_add(u128.wrap(correction))
 }
