@@ -25,3 +25,5 @@ A *unit* is 2^-64, the gap between one number and the next.
 - The square root of a negative number, and log2 of one that isn't positive, are `:out_of_domain`.
 - log2 isn't promised to be monotonic. Between two very close inputs it can go down by one unit.
 - exp2 never reports underflow. Below -65 its result is zero, which is still within a unit.
+- The exact bits that log2 and exp2 return are part of the interface, since peers on different
+  versions have to agree. A change to them is a breaking change, even if it's more accurate.
