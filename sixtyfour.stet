@@ -64,7 +64,14 @@ pub fn Fixed.from_int(n: Int) -> Fixed {
 }
 
 // Returns the number that is `units` times 2^-64.
-pub fn Fixed.from_units(units: i128) -> Fixed { Fixed { units } }
+pub fn Fixed.from_units(units: i128) -> Fixed {
+  claim never allocates
+  claim never frees
+  claim never panics
+  claim result.units == units
+
+  Fixed { units }
+}
 
 // Returns the number whose raw form is `bits`. Every U128 is the raw form of one number.
 pub fn Fixed.from_bits(bits: U128) -> Fixed {
@@ -209,6 +216,7 @@ pub fn Fixed.sqrt(self) -> Fixed fails MathError {
 pub fn Fixed.log2(self) -> Fixed fails MathError {
   claim never allocates
   claim never frees
+  claim never panics
   claim if @units <= 0 { fails :out_of_domain } else { succeeds }
 
   if @units <= 0 { fail :out_of_domain }
@@ -220,6 +228,7 @@ pub fn Fixed.log2(self) -> Fixed fails MathError {
 pub fn Fixed.exp2(self) -> Fixed fails MathError {
   claim never allocates
   claim never frees
+  claim never panics
   claim if @units >= 63 * (1 << 64) { fails :overflow } else { succeeds and result.units >= 0 }
 
   if @floor() >= 63 { fail :overflow }
