@@ -3,7 +3,16 @@
 // bits. Changing one is a breaking change for users.
 import random
 import sixtyfour { Fixed, MathError }
+import u128 { U128 }
 import ./samples
+
+// 2^64 divided by the golden ratio. Its multiples spread evenly over the words.
+const golden: u64 = 0x9e37_79b9_7f4a_7c15
+
+fn mixed(hash: u64, bits: U128) -> u64 {
+  half_mixed = (hash.rotate_left(29) ^ bits.high) *% golden
+  (half_mixed.rotate_left(29) ^ bits.low) *% golden
+}
 
 fn checksum(operation: fn(Fixed, Fixed) -> Fixed fails MathError) -> u64 {
   var rng = random.new(64), hash: u64 = 0
@@ -11,9 +20,7 @@ fn checksum(operation: fn(Fixed, Fixed) -> Fixed fails MathError) -> u64 {
     a = samples.any_number(edit rng)
     b = samples.any_number(edit rng)
     bits = operation(a, b).bits() catch _ { continue }
-    for word in [bits.high, bits.low] {
-      hash = (hash.rotate_left(29) ^ word) *% 0x9e37_79b9_7f4a_7c15
-    }
+    hash = mixed(hash, bits)
   }
 
   hash
@@ -25,4 +32,38 @@ test "every machine gets the same bits" {
   expect checksum((a, _) => a.sqrt()) == 0xb187_9993_02b2_7659
   expect checksum((a, _) => a.log2()) == 0xc262_f8e4_8d91_6561
   expect checksum((a, _) => a.exp2()) == 0x6c6a_d349_5c48_09fd
+}
+
+// Gives `answer` about a thousand fractions from each of the 256 table steps.
+fn sweep_checksum(answer: fn(u64) -> Fixed fails MathError) -> u64 {
+  var fraction: u64 = 0, hash: u64 = 0
+  for _ in 0..1 << 18 {
+    fraction = fraction +% golden
+    hash = mixed(hash, answer(fraction).bits())
+  }
+
+  hash
+}
+
+fn number(whole: u64, fraction: u64) -> Fixed {
+  Fixed.from_bits(U128 { high: whole, low: fraction })
+}
+
+// Smaller results round away the bits that a slip in the polynomial would change.
+test "exp2 keeps its bits where its results are longest" {
+  expect sweep_checksum(fraction => number(62, fraction).exp2()) == 0xf443_cb87_064a_d0d4
+}
+
+test "log2 keeps its bits in every table step, for short and long inputs" {
+  expect sweep_checksum(fraction => number(1, fraction).log2()) == 0x0195_ab58_b7eb_643d
+  expect sweep_checksum(fraction => number((1 << 62) | (fraction >> 2), fraction).log2())
+    == 0x6448_5f62_c7b6_3afe
+}
+
+test "answers that are close to rounding the other way stay as they are" {
+  expect Fixed.from_units(1_159_331_028_583_299_999_505).exp2().units
+    == 153_070_193_818_194_196_463_912_476_498_299_714_911
+  expect Fixed.from_units(1_148_939_947_685_693_722_397).exp2().units
+    == 103_590_504_135_623_570_203_446_942_756_568_457_618
+  expect Fixed.from_units(32_908_271_346_532_465_240).log2().units == 15_404_581_701_176_408_520
 }
