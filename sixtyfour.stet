@@ -11,6 +11,7 @@ import ./kernels/exponential
 import ./kernels/logarithm
 import ./kernels/quotient
 import ./kernels/root
+import ./kernels/rounding { is_nearest }
 
 // A signed number from -2^63 to just below 2^63, counted in units of 2^-64. The count is an i128
 // and not a U128 so that `<` puts the negative numbers first.
@@ -43,15 +44,15 @@ pub const max_value: Fixed = Fixed { units: i128.max_value() }
 // Whether a Fixed can hold this many units.
 spec fn fits(units: Int) -> Bool { -(1 << 127) <= units < 1 << 127 }
 
-// Whether `units` is the integer nearest to n / d, or the even one of two that are equally near.
-spec fn is_nearest(units: Int, n: Int, d: Int) -> Bool {
-  twice_gap = 2 * max(units * d - n, n - units * d)
-  twice_gap < max(d, -d) or (twice_gap == max(d, -d) and units % 2 == 0)
-}
-
 // Whether n / d rounds to a count of units that fits, for a positive d. The least count is even
 // and the greatest is odd, so a tie rounds inward at the bottom and outward at the top.
 spec fn nearest_fits(n: Int, d: Int) -> Bool { -(1 << 128) * d - d <= 2 * n < (1 << 128) * d - d }
+
+// That formula agrees with rounding first, and then asking whether the result fits.
+proof fn fits_after_rounding(units: Int, n: Int, d: Int) {
+  require d > 0, is_nearest(units, n, d)
+  claim nearest_fits(n, d) == fits(units)
+}
 
 // Every Int fits, so this can't fail.
 pub fn Fixed.from_int(n: Int) -> Fixed {
@@ -188,15 +189,26 @@ pub fn Fixed.div(self, by: Fixed) -> Fixed fails MathError {
   claim never frees
   claim never panics
   claim if by.units == 0 { fails :division_by_zero } else { succeeds or fails :overflow }
-  tested claim if by.units != 0 {
+  claim if by.units != 0 {
     succeeds == nearest_fits(@units * by.units.sign() * (1 << 64), max(by.units, -by.units))
   }
 
-  tested claim if succeeds { is_nearest(result.units, @units * (1 << 64), by.units) }
+  claim if succeeds { is_nearest(result.units, @units * (1 << 64), by.units) }
 
   if by.units == 0 { fail :division_by_zero }
   magnitude = quotient.nearest(@magnitude(), by.magnitude()) else fail :overflow
-  with_sign((@units ^ by.units) < 0, magnitude) else fail :overflow
+  is_negative = (@units < 0) != (by.units < 0)
+  proof {
+    units = if is_negative { -magnitude.value() } else { magnitude.value() }
+    prove is_nearest(units, @units * (1 << 64), by.units) by { cases @units < 0, by.units < 0 }
+    prove is_nearest(units, @units * by.units.sign() * (1 << 64), max(by.units, -by.units)) by {
+      cases @units < 0, by.units < 0
+    }
+
+    fits_after_rounding(units, @units * by.units.sign() * (1 << 64), max(by.units, -by.units))
+  }
+
+  with_sign(is_negative, magnitude) else fail :overflow
 }
 
 // Returns the largest number whose exact square doesn't exceed this one.
@@ -283,6 +295,10 @@ fn is_digits(text: [u8]) -> Bool { text.all(byte => byte.is_digit()) }
 
 // Returns the number that has this sign and this many units, or none if it doesn't fit.
 inline fn with_sign(is_negative: Bool, magnitude: U128) -> Fixed? {
+  spec units = if is_negative { -magnitude.value() } else { magnitude.value() }
+
+  claim if fits(units) { result is some(x) and x.units == units } else { result is none }
+
   largest = max_value.bits().wrapping_add(U128 { low: u64(is_negative) })
   if largest.less(magnitude) { return none }
   Fixed.from_bits(negated_if(is_negative, magnitude))

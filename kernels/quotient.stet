@@ -1,9 +1,12 @@
 // Long division of unsigned 64.64 numbers, a word at a time.
 import u128 { U128 }
+import ./rounding { is_nearest, scaling_keeps_nearest }
 
 // Returns n * 2^64 / d rounded to nearest, with ties to even, or none if that needs over 128 bits.
 pub inline fn nearest(n: U128, d: U128) -> U128? {
   require d != u128.zero
+  claim (result is none) == (n.value() >= d.value() * (1 << 64))
+  claim if result is some(q) { is_nearest(q.value(), n.value() * (1 << 64), d.value()) }
 
   if d.high == 0 {
     if n.high >= d.low { return none }
@@ -16,21 +19,43 @@ pub inline fn nearest(n: U128, d: U128) -> U128? {
   shift = d.high.leading_zeros()
   divisor = U128 { high: shifted_in(d.high, d.low, shift), low: d.low <<% shift }
   top = U128 { high: shifted_in(0, n.high, shift), low: shifted_in(n.high, n.low, shift) }
+  prove divisor.value() == d.value() * (1 << shift)
+  prove top.value() * (1 << 64) + (n.low <<% shift) == n.value() * (1 << shift)
   (high, carried) = divide_step(top, n.low <<% shift, divisor)
   (low, remainder) = divide_step(carried, 0, divisor)
-  rounded(U128 { high, low }, remainder, divisor)
+  spec quotient = high * (1 << 64) + low
+  prove quotient * divisor.value() + remainder.value() == n.value() * (1 << 64) * (1 << shift)
+  proof mul_monotonic(n.value(), (1 << 128) - 1, 1 << shift)
+  proof mul_monotonic(1 << 64, d.value(), 1 << shift)
+  prove if quotient == (1 << 128) - 1 { remainder.value() == 0 }
+  answer = rounded(U128 { high, low }, remainder, divisor)
+  proof scaling_keeps_nearest(answer.value(), n.value() * (1 << 64), d.value(), 1 << shift)
+  answer
+}
+
+// The bits that a left shift pushes out of a word.
+spec fn overflow(word: u64, shift: Int) -> Int {
+  require 0 <= shift < 64
+  claim result * (1 << 64) + (word <<% shift) == word * (1 << shift)
+
+  (word >> 1) >> (63 - shift)
 }
 
 // Shifts `word` left, and fills the gap with the top bits of `next`.
 inline fn shifted_in(word: u64, next: u64, shift: Int) -> u64 {
   require 0 <= shift < 64
+  claim result == (word <<% shift) + overflow(next, shift)
 
   (word <<% shift) | ((next >> 1) >> (63 - shift))
 }
 
 // Divides the three words of `top` and `next` by d, and returns the quotient and the remainder.
-// This is one step of Knuth's Algorithm D. It needs `top` to be below d, and d's top bit to be set.
+// This is one step of Knuth's Algorithm D.
 inline fn divide_step(top: U128, next: u64, d: U128) -> (u64, U128) {
+  proved require top.value() < d.value() and d.high >= 1 << 63
+  claim result.0 * d.value() + result.1.value() == top.value() * (1 << 64) + next
+  claim result.1.value() < d.value()
+
   // Dividing by the high word alone gives a guess that's at most 2 too large. The remainder that
   // goes with that guess is `left - owed`.
   var guess: u64 = 0, left = U128 { high: top.low, low: next }, owed = U128 { high: d.low }
@@ -49,8 +74,13 @@ inline fn divide_step(top: U128, next: u64, d: U128) -> (u64, U128) {
 }
 
 // Adds 1 to the quotient if the remainder is over half of d, or is half and the quotient is odd.
-// That can't wrap, because a quotient of 128 bits is at most 2^128 - 2^64 / d, with d below 2^64.
+// That can't wrap, because the largest quotient only comes from dividing by 1, which leaves
+// nothing.
 inline fn rounded(quotient: U128, remainder: U128, d: U128) -> U128 {
+  proved require remainder.value() < d.value()
+  proved require quotient != u128.max_value or remainder == u128.zero
+  claim is_nearest(result.value(), quotient.value() * d.value() + remainder.value(), d.value())
+
   lacking = d.wrapping_sub(remainder)
   goes_up = lacking.less(remainder.wrapping_add(U128 { low: quotient.low & 1 }))
   quotient.wrapping_add(U128 { low: u64(goes_up) })

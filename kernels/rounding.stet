@@ -1,0 +1,12 @@
+// What it means to round correctly, for the claims of the package and of its kernels.
+
+// Whether `units` is the integer nearest to n / d, or the even one of two that are equally near.
+pub spec fn is_nearest(units: Int, n: Int, d: Int) -> Bool {
+  twice_gap = 2 * max(units * d - n, n - units * d)
+  twice_gap < max(d, -d) or (twice_gap == max(d, -d) and units % 2 == 0)
+}
+
+pub proof fn scaling_keeps_nearest(units: Int, n: Int, d: Int, scale: Int) {
+  require d > 0, scale > 0, is_nearest(units, n * scale, d * scale)
+  claim is_nearest(units, n, d)
+}
