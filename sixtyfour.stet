@@ -215,8 +215,9 @@ pub fn Fixed.div(self, by: Fixed) -> Fixed fails MathError {
 pub fn Fixed.sqrt(self) -> Fixed fails MathError {
   claim never allocates
   claim never frees
+  claim never panics
   claim if @units < 0 { fails :out_of_domain } else { succeeds }
-  tested claim if succeeds {
+  claim if succeeds {
     result.units * result.units <= @units * (1 << 64) < (result.units + 1) * (result.units + 1)
   }
 
