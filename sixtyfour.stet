@@ -231,6 +231,7 @@ pub fn Fixed.log2(self) -> Fixed fails MathError {
   claim never frees
   claim never panics
   claim if @units <= 0 { fails :out_of_domain } else { succeeds }
+  claim if succeeds { result.units == logarithm.recipe(@bits()) }
 
   if @units <= 0 { fail :out_of_domain }
   Fixed.from_bits(logarithm.log2(@bits()))
@@ -243,6 +244,7 @@ pub fn Fixed.exp2(self) -> Fixed fails MathError {
   claim never frees
   claim never panics
   claim if @units >= 63 * (1 << 64) { fails :overflow } else { succeeds and result.units >= 0 }
+  claim if succeeds { result.units == exponential.recipe(@units) }
 
   if @floor() >= 63 { fail :overflow }
   Fixed.from_bits(exponential.exp2(@floor(), u64.wrap(@units)))
