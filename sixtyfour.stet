@@ -9,6 +9,7 @@ import u128 { U128 }
 import ./kernels/digits
 import ./kernels/exponential
 import ./kernels/logarithm
+import ./kernels/powers { Ratio, is_at_least_exp2, is_at_most_exp2, ratio }
 import ./kernels/quotient
 import ./kernels/root
 import ./kernels/rounding { is_nearest }
@@ -53,6 +54,11 @@ proof fn fits_after_rounding(units: Int, n: Int, d: Int) {
   require d > 0, is_nearest(units, n, d)
   claim nearest_fits(n, d) == fits(units)
 }
+
+spec fn Fixed.exact(self) -> Ratio { ratio(@units, 1 << 64) }
+
+// The number, plus some hundredths of a unit.
+spec fn Fixed.moved(self, hundredths: Int) -> Ratio { ratio(100 * @units + hundredths, 100 << 64) }
 
 // Every Int fits, so this can't fail.
 pub fn Fixed.from_int(n: Int) -> Fixed {
@@ -246,7 +252,13 @@ pub fn Fixed.exp2(self) -> Fixed fails MathError {
   claim if @units >= 63 * (1 << 64) { fails :overflow } else { succeeds and result.units >= 0 }
   claim if succeeds { result.units == exponential.recipe(@units) }
 
+  // It's at most 0.8 of a unit from the true power.
+  claim if succeeds {
+    is_at_most_exp2(result.moved(-80), @exact()) and is_at_least_exp2(result.moved(80), @exact())
+  }
+
   if @floor() >= 63 { fail :overflow }
+  proof exponential.recipe_is_near(@units)
   Fixed.from_bits(exponential.exp2(@floor(), u64.wrap(@units)))
 }
 

@@ -11,10 +11,13 @@
 // That's also why the result never decreases. One more unit in the exponent adds over 2^62 units to
 // the true mantissa, which no error can undo, and rounding keeps numbers in order.
 
-part proofs/exponential
+part proofs/exponential, proofs/exponential_error
 
 import big { Nat }
 import u128 { U128 }
+import ./powers as laws { Ratio, is_at_least_exp2, is_at_most_exp2, ratio }
+import ./proofs/bounds { is_near }
+import ./proofs/polynomials
 import ./series
 
 // Entry i is 2^(i / 256), in units of 2^-127.

@@ -1,0 +1,254 @@
+// Why exp2 is within 0.8 of a unit.
+//
+// Adding one unit to an exponent multiplies its true power by 2^(2^-64). The polynomial grows by so
+// nearly the same factor that it's still close after all 2^56 units of a table step.
+part of exponential
+
+// The coefficients from k on, scaled so that Horner's rule on a count of units needs no rounding.
+spec fn exact_from(k: Int) -> [Int] {
+  require k >= 0
+  decreases 12 - k
+
+  if k >= 12 {
+    []
+  } else {
+    [coefficient(k) * (1 << (56 * (11 - k)))] + exact_from(k + 1)
+  }
+}
+
+spec fn exact_growth(n: Int, k: Int) -> Int {
+  require k >= 0
+
+  n * polynomials.value(exact_from(k), n)
+}
+
+// Each product that's rounded down loses less than 1.
+proof fn rounding_loses_little(n: Int, k: Int) {
+  spec place = 1 << (56 * (12 - k))
+
+  require 0 <= n < 1 << 56, 0 <= k <= 12
+  decreases 12 - k
+
+  claim 0 <= exact_growth(n, k) - growth_recipe(n * 256, k) * place <= (12 - k) * place
+
+  if k < 12 {
+    next_place = 1 << (56 * (11 - k))
+    rounding_loses_little(n, k + 1)
+    growth_fits(n * 256, k + 1)
+    prove exact_growth(n, k) == n * (coefficient(k) * next_place + exact_growth(n, k + 1))
+    shift_of_sum(56 * (11 - k), 56)
+    product_loses_little(
+      coefficient(k) + growth_recipe(n * 256, k + 1),
+      exact_growth(n, k + 1) - growth_recipe(n * 256, k + 1) * next_place,
+      n,
+      next_place,
+      11 - k,
+    )
+  }
+}
+
+proof fn product_loses_little(sum: Int, lost: Int, n: Int, place: Int, count: Int) {
+  spec now_lost = n * (sum * place + lost) - sum * n * 256 / (1 << 64) * place * (1 << 56)
+
+  require sum >= 0, 0 <= n < 1 << 56, place > 0, 0 <= lost <= count * place
+
+  claim 0 <= now_lost <= (count + 1) * place * (1 << 56)
+
+  mul_monotonic(n, 1 << 56, lost)
+  cut = sum * n - sum * n * 256 / (1 << 64) * (1 << 56)
+  prove 0 <= cut < 1 << 56
+  mul_monotonic(cut, 1 << 56, place)
+  prove now_lost == cut * place + n * lost
+}
+
+// 1 plus the exact polynomial, in units of 2^-808. It's moved by `slack` * 2^-136 in a whole step,
+// and by its share of that in a part of one.
+spec fn moved_polynomial(slack: Int) -> [Int] {
+  [1 << 808] + polynomials.plus(exact_from(0), [slack * (1 << 616)])
+}
+
+spec fn curve(n: Int, slack: Int) -> Ratio {
+  ratio(polynomials.value(moved_polynomial(slack), n), 1 << 808)
+}
+
+proof fn curve_is_moved(n: Int, slack: Int) {
+  claim curve(n, slack).n == (1 << 808) + exact_growth(n, 0) + slack * n * (1 << 616)
+
+  polynomials.plus_adds(exact_from(0), [slack * (1 << 616)], n)
+}
+
+// 2^(2^-64) rounded down to 200 places, plus `extra` in the last of them.
+spec fn unit_power(extra: Int) -> Ratio {
+  ratio((1 << 200) + (0xb1_7217_f7d1_cf79_ac07 << 64) + 0x632f_9709_7e14_002d + extra, 1 << 200)
+}
+
+proof fn unit_power_is_right() {
+  claim is_at_most_exp2(unit_power(0), ratio(1, 1 << 64))
+  claim is_at_least_exp2(unit_power(1), ratio(1, 1 << 64))
+
+  laws.seen_is_between(unit_power(0), 1, 64, unit_power(1))
+}
+
+proof fn curve_grows_with_power(n: Int) {
+  require 0 <= n < 1 << 56
+  claim curve(n, -16).n > 0
+  claim curve(n + 1, -16).is_at_most(curve(n, -16).times(unit_power(0)))
+  claim curve(n, 10).times(unit_power(1)).is_at_most(curve(n + 1, 10))
+
+  (low, high) = (moved_polynomial(-16), moved_polynomial(10))
+  polynomials.seen_is_below(1, [1], 1, low, 1 << 56, n)
+  polynomials.seen_is_below(1 << 200, polynomials.shifted(low), unit_power(0).n, low, 1 << 56, n)
+  polynomials.seen_is_below(unit_power(1).n, high, 1 << 200, polynomials.shifted(high), 1 << 56, n)
+  polynomials.shifted_moves(low, n)
+  polynomials.shifted_moves(high, n)
+}
+
+proof fn curve_is_near(n: Int) {
+  require 0 <= n <= 1 << 56
+  decreases n
+  claim is_at_most_exp2(curve(n, -16), ratio(n, 1 << 64))
+  claim is_at_least_exp2(curve(n, 10), ratio(n, 1 << 64))
+
+  if n == 0 {
+    laws.zero_exponent(ratio(1 << 808, 1 << 808), 1 << 64)
+    return
+  }
+
+  (before, unit, now) = (ratio(n - 1, 1 << 64), ratio(1, 1 << 64), ratio(n, 1 << 64))
+  curve_is_near(n - 1)
+  curve_grows_with_power(n - 1)
+  unit_power_is_right()
+  laws.lower_bounds_multiply(curve(n - 1, -16), before, unit_power(0), unit, curve(n, -16), now)
+  laws.upper_bounds_multiply(curve(n - 1, 10), before, unit_power(1), unit, curve(n, 10), now)
+}
+
+// The rounded polynomial is at most 16 units of 2^-136 too high, and 22 too low.
+proof fn growth_is_near(n: Int) {
+  spec factor = (1 << 136) + growth_recipe(n * 256, 0)
+  spec e = ratio(n, 1 << 64)
+
+  require 0 <= n < 1 << 56
+
+  claim is_at_most_exp2(ratio(factor - 16, 1 << 136), e)
+  claim is_at_least_exp2(ratio(factor + 22, 1 << 136), e)
+
+  curve_is_near(n)
+  rounding_loses_little(n, 0)
+  curve_is_moved(n, -16)
+  curve_is_moved(n, 10)
+  laws.lower_bound_loosens(curve(n, -16), e, ratio(factor - 16, 1 << 136), e)
+  laws.upper_bound_loosens(curve(n, 10), e, ratio(factor + 22, 1 << 136), e)
+}
+
+// Every entry of the table is correctly rounded.
+proof fn power_is_near(i: Int) {
+  spec power = powers[i].value()
+  spec low = ratio(2 * power - 1, 1 << 128)
+  spec high = ratio(2 * power + 1, 1 << 128)
+
+  require 0 <= i < 256
+
+  claim power >= 1 << 127
+  claim is_at_most_exp2(low, ratio(i, 256)) and is_at_least_exp2(high, ratio(i, 256))
+
+  prove every j in 0..256 { powers[j].value() >= 1 << 127 }
+  prove every j in 0..256 {
+    laws.is_seen_between(
+      ratio(2 * powers[j].value() - 1, 1 << 128),
+      j,
+      8,
+      ratio(2 * powers[j].value() + 1, 1 << 128),
+    )
+  }
+
+  laws.seen_is_between(low, i, 8, high)
+}
+
+// The mantissa before it's rounded down, in units of 2^-135.
+spec fn long_mantissa(fraction: Int) -> Int {
+  require 0 <= fraction < 1 << 64
+
+  power = powers[fraction / (1 << 56)].value()
+  power * 256 + gain_recipe(power, growth_recipe(fraction % (1 << 56) * 256, 0))
+}
+
+// That's within 153.6 of its units, which is 0.6 * 2^-127.
+proof fn mantissa_is_near(fraction: Int) {
+  spec long = long_mantissa(fraction)
+  spec low = ratio(5 * long - 768, 5 << 135)
+  spec high = ratio(5 * long + 768, 5 << 135)
+  spec e = ratio(fraction, 1 << 64)
+
+  require 0 <= fraction < 1 << 64
+
+  claim long >= 1 << 135 and mantissa_recipe(fraction) == long / 256
+  claim is_at_most_exp2(low, e) and is_at_least_exp2(high, e)
+
+  (i, n) = (fraction / (1 << 56), fraction % (1 << 56))
+  (power, growth) = (powers[i].value(), growth_recipe(n * 256, 0))
+  power_is_near(i)
+  growth_is_near(n)
+  growth_fits(n * 256, 0)
+  prove growth < 3 << 126
+  gain_is_near(power, growth)
+  factor = (1 << 136) + growth
+  (step, rest) = (ratio(i, 256), ratio(n, 1 << 64))
+  laws.lower_bounds_multiply(
+    ratio(2 * power - 1, 1 << 128),
+    step,
+    ratio(factor - 16, 1 << 136),
+    rest,
+    low,
+    e,
+  )
+  laws.upper_bounds_multiply(
+    ratio(2 * power + 1, 1 << 128),
+    step,
+    ratio(factor + 22, 1 << 136),
+    rest,
+    high,
+    e,
+  )
+}
+
+// The result is within 0.8 of a unit.
+pub proof fn recipe_is_near(units: i128) {
+  spec low = ratio(100 * recipe(units) - 80, 100 << 64)
+  spec high = ratio(100 * recipe(units) + 80, 100 << 64)
+  spec e = ratio(units, 1 << 64)
+
+  require units < 63 << 64
+
+  claim is_at_most_exp2(low, e) and is_at_least_exp2(high, e)
+
+  whole = units >> 64
+  if whole < -65 {
+    laws.whole_exponent(0, 65)
+    laws.upper_bound_loosens(ratio(1, 1 << 65), ratio(-65, 1), high, e)
+    unfold is_at_most_exp2(low, e)
+    return
+  }
+
+  // The result's unit is `place` of the long mantissa's.
+  fraction = units - (whole << 64)
+  long = long_mantissa(fraction)
+  place = Int(2).power(71 - whole)
+  mantissa_is_near(fraction)
+  place_of_unit(62 - whole)
+  last_rounding_is_near(long, u128.pow2(62 - whole))
+  laws.whole_exponent(71, 71 - whole)
+  (part, scale, shift) = (ratio(fraction, 1 << 64), ratio(1 << 71, place), ratio(whole, 1))
+  laws.lower_bounds_multiply(ratio(5 * long - 768, 5 << 135), part, scale, shift, low, e)
+  laws.upper_bounds_multiply(ratio(5 * long + 768, 5 << 135), part, scale, shift, high, e)
+}
+
+proof fn place_of_unit(shift: Int) {
+  require 0 <= shift < 128
+  claim Int(2).power(shift + 9) == 512 * u128.pow2(shift) by { cases shift }
+}
+
+// Rounding down twice and then to nearest is the same as rounding to nearest once.
+proof fn last_rounding_is_near(long: Int, divisor: Int) {
+  require long >= 0, divisor >= 1
+  claim is_near((long / 256 / divisor + 1) / 2 * 512 * divisor, long, 256 * divisor)
+}
