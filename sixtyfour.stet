@@ -262,6 +262,20 @@ pub fn Fixed.exp2(self) -> Fixed fails MathError {
   Fixed.from_bits(exponential.exp2(@floor(), u64.wrap(@units)))
 }
 
+pub proof fn exp2_never_decreases(a: Fixed, b: Fixed) {
+  require a <= b
+  claim if b.exp2() returns greater { a.exp2() <= greater }
+
+  if b.floor() < 63 { exponential.recipe_never_decreases(a.units, b.units) }
+}
+
+pub proof fn exp2_of_a_whole_number_is_exact(n: Int) {
+  require -64 <= n < 63
+  claim Fixed.from_int(n).exp2().units == 1 << (n + 64)
+
+  prove every k in -64..63 { exponential.recipe(k << 64) == 1 << (k + 64) }
+}
+
 // Reads a decimal such as "-12.375", with any number of digits and no exponent. The result is the
 // nearest number, and a tie goes to the even one.
 pub fn Fixed.parse(text: Str) -> Fixed fails ParseError {

@@ -1,4 +1,4 @@
-// Why exp2 is within 0.8 of a unit.
+// Why exp2 is within 0.8 of a unit, and never decreases.
 //
 // Adding one unit to an exponent multiplies its true power by 2^(2^-64). The polynomial grows by so
 // nearly the same factor that it's still close after all 2^56 units of a table step.
@@ -172,18 +172,24 @@ spec fn long_mantissa(fraction: Int) -> Int {
   power * 256 + gain_recipe(power, growth_recipe(fraction % (1 << 56) * 256, 0))
 }
 
-// That's within 153.6 of its units, which is 0.6 * 2^-127.
+// A long mantissa, plus some fifths of its unit.
+spec fn moved(long: Int, fifths: Int) -> Ratio { ratio(5 * long + fifths, 5 << 135) }
+
+// Whether it's within 153.6 of its units, which is 0.6 * 2^-127, of 2^(fraction * 2^-64).
+spec fn is_long_mantissa(long: Int, fraction: Int) -> Bool {
+  e = ratio(fraction, 1 << 64)
+  is_at_most_exp2(moved(long, -768), e) and is_at_least_exp2(moved(long, 768), e)
+}
+
 proof fn mantissa_is_near(fraction: Int) {
   spec long = long_mantissa(fraction)
-  spec low = ratio(5 * long - 768, 5 << 135)
-  spec high = ratio(5 * long + 768, 5 << 135)
-  spec e = ratio(fraction, 1 << 64)
 
   require 0 <= fraction < 1 << 64
 
   claim long >= 1 << 135 and mantissa_recipe(fraction) == long / 256
-  claim is_at_most_exp2(low, e) and is_at_least_exp2(high, e)
+  claim is_long_mantissa(long, fraction)
 
+  (low, high, e) = (moved(long, -768), moved(long, 768), ratio(fraction, 1 << 64))
   (i, n) = (fraction / (1 << 56), fraction % (1 << 56))
   (power, growth) = (powers[i].value(), growth_recipe(n * 256, 0))
   power_is_near(i)
@@ -238,8 +244,8 @@ pub proof fn recipe_is_near(units: i128) {
   last_rounding_is_near(long, u128.pow2(62 - whole))
   laws.whole_exponent(71, 71 - whole)
   (part, scale, shift) = (ratio(fraction, 1 << 64), ratio(1 << 71, place), ratio(whole, 1))
-  laws.lower_bounds_multiply(ratio(5 * long - 768, 5 << 135), part, scale, shift, low, e)
-  laws.upper_bounds_multiply(ratio(5 * long + 768, 5 << 135), part, scale, shift, high, e)
+  laws.lower_bounds_multiply(moved(long, -768), part, scale, shift, low, e)
+  laws.upper_bounds_multiply(moved(long, 768), part, scale, shift, high, e)
 }
 
 proof fn place_of_unit(shift: Int) {
@@ -251,4 +257,69 @@ proof fn place_of_unit(shift: Int) {
 proof fn last_rounding_is_near(long: Int, divisor: Int) {
   require long >= 0, divisor >= 1
   claim is_near((long / 256 / divisor + 1) / 2 * 512 * divisor, long, 256 * divisor)
+}
+
+// One more unit in the exponent adds far more to the true mantissa than the errors can undo.
+proof fn errors_are_outgrown(fraction: Int, long: Int, next_long: Int) {
+  require long >= 1 << 135,
+    is_long_mantissa(long, fraction),
+    is_long_mantissa(next_long, fraction + 1)
+  claim long <= next_long
+
+  (now, next) = (ratio(fraction, 1 << 64), ratio(fraction + 1, 1 << 64))
+  grown = moved(long, 768)
+  unit_power_is_right()
+  laws.lower_bounds_multiply(moved(long, -768), now, unit_power(0), ratio(1, 1 << 64), grown, next)
+  laws.bounds_are_in_order(grown, next, moved(next_long, 768))
+}
+
+proof fn mantissa_grows(fraction: Int) {
+  require 0 <= fraction < (1 << 64) - 1
+  claim 0 <= mantissa_recipe(fraction) <= mantissa_recipe(fraction + 1)
+
+  mantissa_is_near(fraction)
+  mantissa_is_near(fraction + 1)
+  errors_are_outgrown(fraction, long_mantissa(fraction), long_mantissa(fraction + 1))
+}
+
+proof fn grows_at_whole_number(whole: Int) {
+  require -65 <= whole < 63
+  claim recipe((whole << 64) - 1) <= recipe(whole << 64) by { cases whole }
+}
+
+proof fn quotients_keep_order(a: Int, b: Int, divisor: Int) {
+  require 0 <= a <= b, divisor > 0
+  claim 0 <= a / divisor <= b / divisor
+}
+
+proof fn next_is_no_less(units: i128) {
+  require units + 1 < 63 << 64
+  claim recipe(units) <= recipe(units + 1)
+
+  whole = units >> 64
+  fraction = units - (whole << 64)
+  if fraction == (1 << 64) - 1 {
+    prove units + 1 == (whole + 1) << 64
+    if whole >= -66 { grows_at_whole_number(whole + 1) }
+  } else if whole >= -65 {
+    prove (units + 1) >> 64 == whole
+    mantissa_grows(fraction)
+    place_of_unit(62 - whole)
+    quotients_keep_order(
+      mantissa_recipe(fraction),
+      mantissa_recipe(fraction + 1),
+      u128.pow2(62 - whole),
+    )
+  }
+}
+
+pub proof fn recipe_never_decreases(a: i128, b: i128) {
+  require a <= b < 63 << 64
+  decreases b - a
+  claim recipe(a) <= recipe(b)
+
+  if a < b {
+    next_is_no_less(a)
+    recipe_never_decreases(a + 1, b)
+  }
 }
