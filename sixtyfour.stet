@@ -239,8 +239,21 @@ pub fn Fixed.log2(self) -> Fixed fails MathError {
   claim if @units <= 0 { fails :out_of_domain } else { succeeds }
   claim if succeeds { result.units == logarithm.recipe(@bits()) }
 
+  // It's at most 0.62 of a unit from the true logarithm.
+  claim if succeeds {
+    is_at_least_exp2(@exact(), result.moved(-62)) and is_at_most_exp2(@exact(), result.moved(62))
+  }
+
   if @units <= 0 { fail :out_of_domain }
+  proof logarithm.recipe_is_near(@bits())
   Fixed.from_bits(logarithm.log2(@bits()))
+}
+
+pub proof fn log2_of_a_power_of_two_is_exact(x: Fixed, n: Int) {
+  require -64 <= n < 63, x.units == 1 << (n + 64)
+  claim x.log2() == Fixed.from_int(n)
+
+  logarithm.recipe_is_exact(x.bits(), n + 64)
 }
 
 // Returns two to this power, to within one unit. It's exact for a whole power from -64 to 62, and

@@ -8,10 +8,12 @@
 // 4 from rounding the coefficients, 8 from the products, 0.5 from the table and 0.1 from the terms
 // that are left out. That's 0.12 of the result's unit, and the last rounding adds 0.5.
 
-part proofs/logarithm
+part proofs/logarithm, proofs/logarithm_error
 
 import u128 { U128 }
-import ./proofs/bounds { leading_zeros_fit }
+import ./powers as laws { Ratio, is_at_least_exp2, is_at_most_exp2, ratio }
+import ./proofs/bounds { is_near, leading_zeros_fit, pow2_is_power, product_is_bounded }
+import ./proofs/polynomials
 import ./series
 
 // `reciprocal` is c in units of 2^-63, and `logarithm` is -log2(c) in units of 2^-71. That

@@ -25,3 +25,9 @@ pub proof fn leading_zeros_fit(x: U128) {
     cases x.leading_zeros()
   }
 }
+
+// The powers in a U128's claims are the usual ones.
+pub proof fn pow2_is_power(n: Int) {
+  require 0 <= n < 128
+  claim u128.pow2(n) == Int(2).power(n) by { cases n }
+}

@@ -20,3 +20,17 @@ proof fn step_fits(m: Int) {
   mul_monotonic((256 + i) << 119, m, step.reciprocal)
   mul_monotonic(m + 1, (257 + i) << 119, step.reciprocal)
 }
+
+// Each partial sum is below the coefficient that it's next taken from.
+proof fn sum_fits(t: Int, k: Int) {
+  require 0 <= t < 1 << 64, 0 <= k < 8
+  decreases 8 - k
+  claim 0 <= sum_recipe(t, k) <= coefficients[k]
+
+  if k < 7 {
+    sum_fits(t, k + 1)
+    prove coefficients[k + 1] <= coefficients[k] by { cases k }
+  }
+
+  mul_monotonic(t, 1 << 64, coefficients[k] - sum_recipe(t, k + 1))
+}

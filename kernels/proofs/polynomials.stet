@@ -37,6 +37,25 @@ pub proof fn shifted_moves(p: [Int], t: Int) {
   }
 }
 
+// (p(t + 1) - p(t) + extra) * (start + t).
+pub spec fn weighted_rise(p: [Int], extra: Int, start: Int) -> [Int] {
+  rise = plus(plus(shifted(p), times(p, -1)), [extra])
+  plus(times(rise, start), [0] + rise)
+}
+
+pub proof fn weighted_rise_is_right(p: [Int], extra: Int, start: Int, t: Int) {
+  claim value(weighted_rise(p, extra, start), t)
+    == (value(p, t + 1) - value(p, t) + extra) * (start + t)
+
+  rise = plus(plus(shifted(p), times(p, -1)), [extra])
+  shifted_moves(p, t)
+  times_multiplies(p, -1, t)
+  plus_adds(shifted(p), times(p, -1), t)
+  plus_adds(plus(shifted(p), times(p, -1)), [extra], t)
+  times_multiplies(rise, start, t)
+  plus_adds(times(rise, start), [0] + rise, t)
+}
+
 // A number that p doesn't exceed for any t from 0 to `limit`.
 spec fn ceiling(p: [Int], limit: Int) -> Int {
   if p.is_empty() { 0 } else { p[0] + limit * max(ceiling(p[1..], limit), 0) }

@@ -324,3 +324,29 @@ pub proof fn seen_is_between(low: Ratio, p: Int, bits: Int, high: Ratio) {
   seen_is_at_most(low, p, bits)
   seen_is_at_most(ratio(high.d, high.n), -p, bits)
 }
+
+// Bernoulli's inequality: 1 + k * rise <= (1 + rise)^k, so it's at most the kth power of a bound.
+pub proof fn line_stays_below(d: Int, rise: Int, e: Ratio, k: Int) {
+  require d > 0, d + rise > 0, k >= 0, is_at_most_exp2(ratio(d + rise, d), e)
+  decreases k
+  claim is_at_most_exp2(ratio(d + k * rise, d), ratio(k * e.n, e.d))
+
+  (now, before) = (ratio(d + k * rise, d), ratio(d + (k - 1) * rise, d))
+  if k == 0 {
+    zero_exponent(now, e.d)
+  } else if now.n <= 0 {
+    unfold is_at_most_exp2(now, ratio(k * e.n, e.d))
+  } else {
+    line_stays_below(d, rise, e, k - 1)
+    prove before.n > 0 by { cases rise >= 0 }
+    mul_nonnegative((k - 1) * d, rise * rise)
+    lower_bounds_multiply(
+      before,
+      ratio((k - 1) * e.n, e.d),
+      ratio(d + rise, d),
+      e,
+      now,
+      ratio(k * e.n, e.d),
+    )
+  }
+}
