@@ -5,8 +5,10 @@
 
 pub module
 
+part proofs/sixtyfour
+
 import u128 { U128 }
-import ./kernels/digits
+import ./kernels/digits { are_digits }
 import ./kernels/exponential
 import ./kernels/logarithm
 import ./kernels/powers { Ratio, is_at_least_exp2, is_at_most_exp2, ratio }
@@ -48,12 +50,6 @@ spec fn fits(units: Int) -> Bool { -(1 << 127) <= units < 1 << 127 }
 // Whether n / d rounds to a count of units that fits, for a positive d. The least count is even
 // and the greatest is odd, so a tie rounds inward at the bottom and outward at the top.
 spec fn nearest_fits(n: Int, d: Int) -> Bool { -(1 << 128) * d - d <= 2 * n < (1 << 128) * d - d }
-
-// That formula agrees with rounding first, and then asking whether the result fits.
-proof fn fits_after_rounding(units: Int, n: Int, d: Int) {
-  require d > 0, is_nearest(units, n, d)
-  claim nearest_fits(n, d) == fits(units)
-}
 
 spec fn Fixed.exact(self) -> Ratio { ratio(@units, 1 << 64) }
 
@@ -289,22 +285,57 @@ pub proof fn exp2_of_a_whole_number_is_exact(n: Int) {
   prove every k in -64..63 { exponential.recipe(k << 64) == 1 << (k + 64) }
 }
 
+// A text cut into a sign, what comes before its first point, and what comes after that.
+spec data Written { is_negative: Bool, whole: List<u8>, fraction: List<u8> }
+
+spec fn written(text: [u8]) -> Written {
+  has_sign = text.starts_with("-") or text.starts_with("+")
+  (whole, after_point) = text[Int(has_sign)..].cut('.')
+  Written { is_negative: text.starts_with("-"), whole, fraction: after_point else [] }
+}
+
+spec fn Written.is_decimal(self) -> Bool {
+  @whole.size + @fraction.size > 0 and are_digits(@whole) and are_digits(@fraction)
+}
+
+// The decimal is exactly `numerator` / `denominator` units.
+spec fn Written.denominator(self) -> Int { pow10(@fraction.size) }
+
+spec fn Written.numerator(self) -> Int {
+  count = value_of_digits(@whole, 10) * @denominator() + value_of_digits(@fraction, 10)
+  (if @is_negative { -count } else { count }) * (1 << 64)
+}
+
 // Reads a decimal such as "-12.375", with any number of digits and no exponent. The result is the
 // nearest number, and a tie goes to the even one.
 pub fn Fixed.parse(text: Str) -> Fixed fails ParseError {
+  spec decimal = written(text.bytes)
+
   claim never allocates
   claim never frees
+  claim never panics
+  claim if not decimal.is_decimal() {
+    fails :malformed
+  } else if nearest_fits(decimal.numerator(), decimal.denominator()) {
+    succeeds and is_nearest(result.units, decimal.numerator(), decimal.denominator())
+  } else {
+    fails :too_large
+  }
 
   is_negative = text.starts_with("-")
   unsigned = text.strip_prefix("-") else text.trim_prefix("+")
   (whole_digits, after_point) = unsigned.cut('.')
   fraction_digits = after_point else ""
+  prove decimal.is_negative == is_negative
+    and decimal.whole == whole_digits.bytes
+    and decimal.fraction == fraction_digits.bytes
   if whole_digits.is_empty() and fraction_digits.is_empty() { fail :malformed }
   if not (is_digits(whole_digits) and is_digits(fraction_digits)) { fail :malformed }
 
+  fraction = digits.read_fraction(fraction_digits)
+  proof parts_round_together(decimal, fraction)
   whole = if whole_digits.is_empty() { 0 } else { whole_digits.to_u64() else fail :too_large }
-  fraction = u128.wrap(digits.read_fraction(fraction_digits))
-  magnitude = U128 { high: whole }.checked_add(fraction) else fail :too_large
+  magnitude = U128 { high: whole }.checked_add(u128.wrap(fraction)) else fail :too_large
   with_sign(is_negative, magnitude) else fail :too_large
 }
 

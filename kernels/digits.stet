@@ -1,5 +1,13 @@
 // Converts the fraction of a 64.64 number to decimal digits, and back.
 
+part proofs/digits
+
+import ./rounding { is_nearest }
+
+pub spec fn are_digits(text: [u8]) -> Bool {
+  every byte in text { '0' <= byte <= '9' }
+}
+
 // Appends the fewest digits that `read_fraction` takes back to `fraction`, which is at most 20.
 pub fn write_fraction(edit out: Text, fraction: u64) {
   // This is Steele and White's method. `rest` is what the digits so far leave out, and `margin` is
@@ -22,16 +30,23 @@ pub fn write_fraction(edit out: Text, fraction: u64) {
 // Returns the count of 2^-64 that's nearest to 0.digits, with ties to even. It may be 2^64.
 pub fn read_fraction(digits: [u8]) -> i128 {
   require digits.all(digit => digit.is_digit())
+  claim never panics
+  claim 0 <= result <= 1 << 64
+  claim is_nearest(result, value_of_digits(digits, 10) * (1 << 64), pow10(digits.size))
 
   // Going from the last digit to the first, each one is put in front and the whole is divided by
   // 10. Rounding down each time gives the same as rounding down once, however many there are.
   var halves: i128 = 0, is_exact = true
-  for digit in reverse digits {
+  for at, digit in reverse digits {
+    invariant is_read(digits[at..], halves, is_exact)
+
+    proof digit_goes_in_front(digits[at..], halves, is_exact)
     tenfold = (i128(digit - '0') << 65) + halves
     halves = tenfold / 10
     if halves * 10 != tenfold { is_exact = false }
   }
 
+  proof halves_round(digits, halves, is_exact)
   is_tie_above_even = is_exact and halves % 4 == 1
   if is_tie_above_even { halves / 2 } else { (halves + 1) / 2 }
 }

@@ -1,0 +1,43 @@
+// Why the decimal conversions are right.
+part of digits
+
+proof fn first_digit_leads(digits: [u8]) {
+  require digits.size > 0
+  decreases digits.size
+  claim value_of_digits(digits, 10)
+    == digit_of(digits[0]) * pow10(digits.size - 1) + value_of_digits(digits[1..], 10)
+
+  if digits.size > 1 {
+    front = digits[..digits.size - 1]
+    first_digit_leads(front)
+    prove digits[1..][..digits.size - 2] == front[1..]
+  }
+}
+
+// Whether 0.digits rounds down to this many halves of a unit, and whether that loses nothing.
+spec fn is_read(digits: [u8], halves: Int, is_exact: Bool) -> Bool {
+  lost = value_of_digits(digits, 10) * (1 << 65) - halves * pow10(digits.size)
+  0 <= halves < 1 << 65 and 0 <= lost < pow10(digits.size) and is_exact == (lost == 0)
+}
+
+proof fn digit_goes_in_front(digits: [u8], halves: i128, is_exact: Bool) {
+  require digits.size > 0, '0' <= digits[0] <= '9', is_read(digits[1..], halves, is_exact)
+
+  spec tenfold = (digits[0] - '0') * (1 << 65) + halves
+  claim is_read(digits, tenfold / 10, is_exact and tenfold % 10 == 0)
+
+  first_digit_leads(digits)
+  prove pow10(digits.size) == 10 * pow10(digits.size - 1)
+  prove digit_of(digits[0]) == digits[0] - '0'
+  cases tenfold % 10
+}
+
+proof fn halves_round(digits: [u8], halves: i128, is_exact: Bool) {
+  spec units = if is_exact and halves % 4 == 1 { halves / 2 } else { (halves + 1) / 2 }
+
+  require is_read(digits, halves, is_exact)
+
+  claim is_nearest(units, value_of_digits(digits, 10) * (1 << 64), pow10(digits.size))
+
+  cases halves % 4
+}
