@@ -14,7 +14,7 @@ import ./kernels/logarithm
 import ./kernels/powers { Ratio, is_at_least_exp2, is_at_most_exp2, ratio }
 import ./kernels/quotient
 import ./kernels/root
-import ./kernels/rounding { is_nearest }
+import ./kernels/rounding { is_nearest, nearest_is_unique }
 
 // A signed number from -2^63 to just below 2^63, counted in units of 2^-64. The count is an i128
 // and not a U128 so that `<` puts the negative numbers first.
@@ -339,16 +339,47 @@ pub fn Fixed.parse(text: Str) -> Fixed fails ParseError {
   with_sign(is_negative, magnitude) else fail :too_large
 }
 
+spec fn is_text_of(text: [u8], units: Int) -> Bool {
+  decimal = written(text)
+  decimal.is_decimal() and is_nearest(units, decimal.numerator(), decimal.denominator())
+}
+
+pub proof fn text_reads_back(x: Fixed) {
+  claim Fixed.parse(x.text()) == x
+
+  decimal = written(x.text().bytes)
+  fits_after_rounding(x.units, decimal.numerator(), decimal.denominator())
+  nearest_is_unique(
+    x.units,
+    Fixed.parse(x.text()).units,
+    decimal.numerator(),
+    decimal.denominator(),
+  )
+}
+
 pub Fixed is Shown {
   // Returns the shortest decimal that `parse` reads back as this number.
   fn text(self) -> Text {
-    tested claim Fixed.parse(result) == self
+    claim never panics
+    claim is_text_of(result.bytes, @units)
 
     magnitude = @magnitude()
     var out = if @units < 0 { "-{magnitude.high}" } else { "{magnitude.high}" }
+    spec front = out.bytes
+    prove front == front_text(@units < 0, magnitude.high) and front.size <= 21
     if magnitude.low != 0 {
       out.push('.')
       digits.write_fraction(edit out, magnitude.low)
+      prove out.bytes == front + ['.'] + out.bytes[front.size + 1..]
+      proof parts_are_text(
+        @units < 0,
+        magnitude.high,
+        magnitude.low,
+        out.bytes[front.size + 1..],
+        out.bytes,
+      )
+    } else {
+      proof parts_are_text(@units < 0, magnitude.high, 0, [], out.bytes)
     }
 
     out

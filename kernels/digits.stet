@@ -8,22 +8,42 @@ pub spec fn are_digits(text: [u8]) -> Bool {
   every byte in text { '0' <= byte <= '9' }
 }
 
+// Whether 0.digits is less than half a unit from `fraction`, so that it reads back as that.
+pub spec fn is_spelling(digits: [u8], fraction: Int) -> Bool {
+  gap = value_of_digits(digits, 10) * (1 << 64) - fraction * pow10(digits.size)
+  are_digits(digits) and -pow10(digits.size) < 2 * gap < pow10(digits.size)
+}
+
 // Appends the fewest digits that `read_fraction` takes back to `fraction`, which is at most 20.
 pub fn write_fraction(edit out: Text, fraction: u64) {
+  proved require fraction != 0 and out.size <= 64
+  claim never panics
+  claim (old out).size < out.size <= (old out).size + 20
+  claim out.bytes[..(old out).size] == (old out).bytes
+  claim is_spelling(out.bytes[(old out).size..], fraction)
+
   // This is Steele and White's method. `rest` is what the digits so far leave out, and `margin` is
   // half a unit. Both count 2^-65 of the last digit's place.
   place = i128(1) << 65
   var rest = i128(fraction) * 2, margin: i128 = 1
-  for _ in 0..20 {
+  spec var done: [u8] = []
+  for count in 0..20 {
+    invariant out.bytes == (old out).bytes + done and done.size == count
+    invariant is_unfinished(done, fraction, rest, margin)
+
+    proof next_digit_fits(done, fraction, rest, margin)
     digit = Int((rest * 10) >> 65)
     (rest, margin) = ((rest * 10) & (place - 1), margin * 10)
     if rest < margin or place - rest < margin {
       // A 9 never goes up here, or the digit before it would have been the last.
       out.add_int(digit + Int(2 * rest > place))
+      prove out.bytes == (old out).bytes + (done + [u8('0' + digit + Int(2 * rest > place))])
+      prove out.bytes[(old out).size..] == done + [u8('0' + digit + Int(2 * rest > place))]
       return
     }
 
     out.add_int(digit)
+    spec done = done + [u8('0' + digit)]
   }
 }
 

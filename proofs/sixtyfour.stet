@@ -27,3 +27,34 @@ proof fn parts_round_together(decimal: Written, fraction: i128) {
 
   fits_after_rounding(units, decimal.numerator(), decimal.denominator())
 }
+
+// What's printed before the point.
+spec fn front_text(is_negative: Bool, whole: Int) -> [u8] {
+  (if is_negative { ['-'] } else { [] }) + signed_decimal(whole)
+}
+
+// A text that's joined from a number's parts is cut into the same parts again.
+proof fn parts_are_text(
+  is_negative: Bool,
+  whole: u64,
+  fraction: u64,
+  after_point: [u8],
+  text: [u8],
+) {
+  spec tail = if after_point.is_empty() { after_point } else { ['.'] + after_point }
+  spec magnitude = whole * (1 << 64) + fraction
+
+  require text == front_text(is_negative, whole) + tail, digits.is_spelling(after_point, fraction)
+
+  claim is_text_of(text, if is_negative { -magnitude } else { magnitude })
+
+  before_point = signed_decimal(whole)
+  decimal_back(whole)
+  prove before_point.size > 0 and are_digits(before_point)
+  prove text.starts_with("-") == is_negative and not text.starts_with("+")
+  prove text[Int(is_negative)..] == before_point + tail
+  prove (before_point + tail).find('.')
+    == if after_point.is_empty() { none } else { before_point.size }
+  prove written(text).whole == before_point and written(text).fraction == after_point
+  parts_round_together(written(text), fraction)
+}

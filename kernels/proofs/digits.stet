@@ -41,3 +41,41 @@ proof fn halves_round(digits: [u8], halves: i128, is_exact: Bool) {
 
   cases halves % 4
 }
+
+// Whether these are the first digits of `fraction`, and neither they nor the next decimal up is
+// near enough to stop at.
+spec fn is_unfinished(digits: [u8], fraction: Int, rest: Int, margin: Int) -> Bool {
+  are_digits(digits)
+    and margin == pow10(digits.size)
+    and value_of_digits(digits, 10) * (1 << 65) + rest == 2 * fraction * margin
+    and margin <= rest <= (1 << 65) - margin
+}
+
+proof fn digit_goes_behind(digits: [u8], digit: Int) {
+  require are_digits(digits), 0 <= digit <= 9
+
+  spec longer = digits + [u8('0' + digit)]
+  claim are_digits(longer) and pow10(longer.size) == 10 * pow10(digits.size)
+  claim value_of_digits(longer, 10) == 10 * value_of_digits(digits, 10) + digit
+  claim signed_decimal(digit) == [u8('0' + digit)] by { cases digit }
+
+  prove longer[..digits.size] == digits
+}
+
+proof fn next_digit_fits(digits: [u8], fraction: u64, rest: i128, margin: i128) {
+  spec digit = rest * 10 / (1 << 65)
+  spec next_rest = rest * 10 % (1 << 65)
+  spec is_last = next_rest < margin * 10 or (1 << 65) - next_rest < margin * 10
+  spec printed = digit + Int(is_last and 2 * next_rest > 1 << 65)
+
+  require is_unfinished(digits, fraction, rest, margin)
+
+  claim 0 <= printed <= 9 and signed_decimal(printed) == [u8('0' + printed)]
+  claim if is_last {
+    is_spelling(digits + [u8('0' + printed)], fraction)
+  } else {
+    is_unfinished(digits + [u8('0' + printed)], fraction, next_rest, margin * 10)
+  }
+
+  digit_goes_behind(digits, printed)
+}
