@@ -14,7 +14,7 @@ import ./kernels/logarithm
 import ./kernels/powers { Ratio, is_at_least_exp2, is_at_most_exp2, ratio }
 import ./kernels/quotient
 import ./kernels/root
-import ./kernels/rounding { is_nearest, nearest_is_unique }
+import ./kernels/rounding { is_nearest }
 
 // A signed number from -2^63 to just below 2^63, counted in units of 2^-64. The count is an i128
 // and not a U128 so that `<` puts the negative numbers first.
@@ -51,6 +51,7 @@ spec fn fits(units: Int) -> Bool { -(1 << 127) <= units < 1 << 127 }
 // and the greatest is odd, so a tie rounds inward at the bottom and outward at the top.
 spec fn nearest_fits(n: Int, d: Int) -> Bool { -(1 << 128) * d - d <= 2 * n < (1 << 128) * d - d }
 
+// The number as a fraction.
 spec fn Fixed.exact(self) -> Ratio { ratio(@units, 1 << 64) }
 
 // The number, plus some hundredths of a unit.
@@ -202,11 +203,6 @@ pub fn Fixed.div(self, by: Fixed) -> Fixed fails MathError {
   is_negative = (@units < 0) != (by.units < 0)
   proof {
     units = if is_negative { -magnitude.value() } else { magnitude.value() }
-    prove is_nearest(units, @units * (1 << 64), by.units) by { cases @units < 0, by.units < 0 }
-    prove is_nearest(units, @units * by.units.sign() * (1 << 64), max(by.units, -by.units)) by {
-      cases @units < 0, by.units < 0
-    }
-
     fits_after_rounding(units, @units * by.units.sign() * (1 << 64), max(by.units, -by.units))
   }
 
@@ -339,6 +335,7 @@ pub fn Fixed.parse(text: Str) -> Fixed fails ParseError {
   with_sign(is_negative, magnitude) else fail :too_large
 }
 
+// Whether the text is a decimal that rounds to this many units.
 spec fn is_text_of(text: [u8], units: Int) -> Bool {
   decimal = written(text)
   decimal.is_decimal() and is_nearest(units, decimal.numerator(), decimal.denominator())
@@ -349,12 +346,6 @@ pub proof fn text_reads_back(x: Fixed) {
 
   decimal = written(x.text().bytes)
   fits_after_rounding(x.units, decimal.numerator(), decimal.denominator())
-  nearest_is_unique(
-    x.units,
-    Fixed.parse(x.text()).units,
-    decimal.numerator(),
-    decimal.denominator(),
-  )
 }
 
 pub Fixed is Shown {
@@ -366,7 +357,6 @@ pub Fixed is Shown {
     magnitude = @magnitude()
     var out = if @units < 0 { "-{magnitude.high}" } else { "{magnitude.high}" }
     spec front = out.bytes
-    prove front == front_text(@units < 0, magnitude.high) and front.size <= 21
     if magnitude.low != 0 {
       out.push('.')
       digits.write_fraction(edit out, magnitude.low)

@@ -16,7 +16,8 @@ pub spec fn is_spelling(digits: [u8], fraction: Int) -> Bool {
 
 // Appends the fewest digits that `read_fraction` takes back to `fraction`, which is at most 20.
 pub fn write_fraction(edit out: Text, fraction: u64) {
-  proved require fraction != 0 and out.size <= 64
+  proved require fraction != 0
+  proved require out.size <= 64  // This only shows that the text has room to grow.
   claim never panics
   claim (old out).size < out.size <= (old out).size + 20
   claim out.bytes[..(old out).size] == (old out).bytes
@@ -37,7 +38,6 @@ pub fn write_fraction(edit out: Text, fraction: u64) {
     if rest < margin or place - rest < margin {
       // A 9 never goes up here, or the digit before it would have been the last.
       out.add_int(digit + Int(2 * rest > place))
-      prove out.bytes == (old out).bytes + (done + [u8('0' + digit + Int(2 * rest > place))])
       prove out.bytes[(old out).size..] == done + [u8('0' + digit + Int(2 * rest > place))]
       return
     }
@@ -58,6 +58,7 @@ pub fn read_fraction(digits: [u8]) -> i128 {
   // 10. Rounding down each time gives the same as rounding down once, however many there are.
   var halves: i128 = 0, is_exact = true
   for at, digit in reverse digits {
+    // `halves` is the digits that are done, rounded down.
     invariant is_read(digits[at..], halves, is_exact)
 
     proof digit_goes_in_front(digits[at..], halves, is_exact)

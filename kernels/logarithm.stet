@@ -4,9 +4,9 @@
 // in [0, 1). The answer is then e - log2(c) + log2(1 + t / 256), and the last is a short
 // polynomial.
 //
-// The sum is made in units of 2^-71. It's off by under 15 of those: 1.5 from cutting t to a word,
-// 4 from rounding the coefficients, 8 from the products, 0.5 from the table and 0.1 from the terms
-// that are left out. That's 0.12 of the result's unit, and the last rounding adds 0.5.
+// The sum is made in units of 2^-71. It's off by at most 15 of those: 1 from cutting t to a word,
+// 5 from rounding the coefficients and leaving out terms, 8 from the products and 1 from the table.
+// That's 0.12 of the result's unit, and the last rounding adds 0.5.
 
 part proofs/logarithm, proofs/logarithm_error
 
@@ -33,7 +33,6 @@ pub spec fn recipe(x: U128) -> Int {
   ((63 - zeros) << 64) + fraction_recipe(x.value() * u128.pow2(zeros)) / 128
 }
 
-// The logarithm of m / 2^127, plus half of the result's unit, in units of 2^-71.
 spec fn fraction_recipe(m: Int) -> Int {
   step = steps[u8.wrap(m / (1 << 119))]
   step.logarithm.value() + sum_recipe(m * step.reciprocal / (1 << 118) - (1 << 72), 0)
@@ -54,14 +53,11 @@ pub inline fn log2(x: U128) -> U128 {
 
   zeros = x.leading_zeros()
   m = x.shl(zeros)
-  proof {
-    leading_zeros_fit(x)
-    prove m.value() == x.value() * u128.pow2(zeros)
-  }
-
+  proof leading_zeros_fit(x)
   U128 { high: u64.wrap(63 - zeros) }.wrapping_add(fraction(m).shr(7))
 }
 
+// Returns log2(m / 2^127), plus half of the result's unit, in units of 2^-71.
 inline fn fraction(m: U128) -> U128 {
   proved require m.value() >= 1 << 127
   claim result.value() == fraction_recipe(m.value()) and result.value() < 1 << 72
@@ -73,7 +69,6 @@ inline fn fraction(m: U128) -> U128 {
   product = u128.mul_wide(m.high, step.reciprocal)
     .wrapping_add(U128 { low: m.low.mul_high(step.reciprocal) })
   t = product.shr(54).low
-  prove product.value() == m.value() * step.reciprocal / (1 << 64)
   prove t == m.value() * step.reciprocal / (1 << 118) - (1 << 72)
 
   var sum: u64 = 0

@@ -20,14 +20,16 @@ pub inline fn nearest(n: U128, d: U128) -> U128? {
   divisor = U128 { high: shifted_in(d.high, d.low, shift), low: d.low <<% shift }
   top = U128 { high: shifted_in(0, n.high, shift), low: shifted_in(n.high, n.low, shift) }
   prove divisor.value() == d.value() * (1 << shift)
-  prove top.value() * (1 << 64) + (n.low <<% shift) == n.value() * (1 << shift)
   (high, carried) = divide_step(top, n.low <<% shift, divisor)
   (low, remainder) = divide_step(carried, 0, divisor)
-  spec quotient = high * (1 << 64) + low
-  prove quotient * divisor.value() + remainder.value() == n.value() * (1 << 64) * (1 << shift)
-  proof mul_monotonic(n.value(), (1 << 128) - 1, 1 << shift)
-  proof mul_monotonic(1 << 64, d.value(), 1 << shift)
-  prove if quotient == (1 << 128) - 1 { remainder.value() == 0 }
+  proof {
+    quotient = high * (1 << 64) + low
+    prove quotient * divisor.value() + remainder.value() == n.value() * (1 << 64) * (1 << shift)
+    mul_monotonic(n.value(), (1 << 128) - 1, 1 << shift)
+    mul_monotonic(1 << 64, d.value(), 1 << shift)
+    prove if quotient == (1 << 128) - 1 { remainder.value() == 0 }
+  }
+
   answer = rounded(U128 { high, low }, remainder, divisor)
   proof scaling_keeps_nearest(answer.value(), n.value() * (1 << 64), d.value(), 1 << shift)
   answer

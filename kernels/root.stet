@@ -95,7 +95,6 @@ inline fn first_inverse(high: u64) -> u64 {
   at = Int(high >> 56) - 64
   proof {
     table_is_good(at)
-    prove high <<% 8 == high % (1 << 56) * 256
     interpolation_is_near(64 + at, inverse_roots[at], inverse_roots[at + 1], high % (1 << 56))
   }
 

@@ -10,8 +10,3 @@ pub proof fn scaling_keeps_nearest(units: Int, n: Int, d: Int, scale: Int) {
   require d > 0, scale > 0, is_nearest(units, n * scale, d * scale)
   claim is_nearest(units, n, d)
 }
-
-pub proof fn nearest_is_unique(a: Int, b: Int, n: Int, d: Int) {
-  require d > 0, is_nearest(a, n, d), is_nearest(b, n, d)
-  claim a == b
-}

@@ -21,10 +21,6 @@ proof fn parts_round_together(decimal: Written, fraction: i128) {
   claim is_nearest(units, decimal.numerator(), decimal.denominator())
   claim nearest_fits(decimal.numerator(), decimal.denominator()) == fits(units)
 
-  prove is_nearest(units, decimal.numerator(), decimal.denominator()) by {
-    cases decimal.is_negative
-  }
-
   fits_after_rounding(units, decimal.numerator(), decimal.denominator())
 }
 
@@ -49,12 +45,6 @@ proof fn parts_are_text(
   claim is_text_of(text, if is_negative { -magnitude } else { magnitude })
 
   before_point = signed_decimal(whole)
-  decimal_back(whole)
-  prove before_point.size > 0 and are_digits(before_point)
-  prove text.starts_with("-") == is_negative and not text.starts_with("+")
-  prove text[Int(is_negative)..] == before_point + tail
   prove (before_point + tail).find('.')
     == if after_point.is_empty() { none } else { before_point.size }
-  prove written(text).whole == before_point and written(text).fraction == after_point
-  parts_round_together(written(text), fraction)
 }

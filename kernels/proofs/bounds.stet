@@ -29,5 +29,5 @@ pub proof fn leading_zeros_fit(x: U128) {
 // The powers in a U128's claims are the usual ones.
 pub proof fn pow2_is_power(n: Int) {
   require 0 <= n < 128
-  claim u128.pow2(n) == Int(2).power(n) by { cases n }
+  claim u128.pow2(n) == Int(2).power(n)
 }

@@ -10,7 +10,6 @@ proof fn first_digit_leads(digits: [u8]) {
   if digits.size > 1 {
     front = digits[..digits.size - 1]
     first_digit_leads(front)
-    prove digits[1..][..digits.size - 2] == front[1..]
   }
 }
 
@@ -29,7 +28,6 @@ proof fn digit_goes_in_front(digits: [u8], halves: i128, is_exact: Bool) {
   first_digit_leads(digits)
   prove pow10(digits.size) == 10 * pow10(digits.size - 1)
   prove digit_of(digits[0]) == digits[0] - '0'
-  cases tenfold % 10
 }
 
 proof fn halves_round(digits: [u8], halves: i128, is_exact: Bool) {
@@ -51,17 +49,6 @@ spec fn is_unfinished(digits: [u8], fraction: Int, rest: Int, margin: Int) -> Bo
     and margin <= rest <= (1 << 65) - margin
 }
 
-proof fn digit_goes_behind(digits: [u8], digit: Int) {
-  require are_digits(digits), 0 <= digit <= 9
-
-  spec longer = digits + [u8('0' + digit)]
-  claim are_digits(longer) and pow10(longer.size) == 10 * pow10(digits.size)
-  claim value_of_digits(longer, 10) == 10 * value_of_digits(digits, 10) + digit
-  claim signed_decimal(digit) == [u8('0' + digit)] by { cases digit }
-
-  prove longer[..digits.size] == digits
-}
-
 proof fn next_digit_fits(digits: [u8], fraction: u64, rest: i128, margin: i128) {
   spec digit = rest * 10 / (1 << 65)
   spec next_rest = rest * 10 % (1 << 65)
@@ -76,6 +63,4 @@ proof fn next_digit_fits(digits: [u8], fraction: u64, rest: i128, margin: i128) 
   } else {
     is_unfinished(digits + [u8('0' + printed)], fraction, next_rest, margin * 10)
   }
-
-  digit_goes_behind(digits, printed)
 }

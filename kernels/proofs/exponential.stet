@@ -8,7 +8,7 @@ proof fn growth_fits(t: Int, k: Int) {
   require 0 <= t <= last_t(), 0 <= k <= 12
   decreases 12 - k
   claim 0 <= growth_recipe(t, k) <= growth_recipe(last_t(), k)
-  claim k == 0 or coefficient(k - 1) + growth_recipe(last_t(), k) < 3 << 126 by { cases k }
+  claim k == 0 or coefficient(k - 1) + growth_recipe(last_t(), k) < 3 << 126
 
   if k < 12 {
     growth_fits(t, k + 1)
@@ -27,7 +27,6 @@ proof fn gain_is_near(power: Int, growth: Int) {
     == power * (growth / word) * word
       + (power / word) * (growth % word) * word
       + (power % word) * (growth % word)
-  prove 0 <= (power % word) * (growth % word) < 1 << 128
 }
 
 // The mantissa keeps clear of 2^128, so it has room for the last rounding.
@@ -40,6 +39,5 @@ proof fn mantissa_fits(fraction: Int) {
   most = growth_recipe(last_t(), 0)
   growth_fits(t, 0)
   gain_is_near(power, growth_recipe(t, 0))
-  mul_monotonic(growth_recipe(t, 0), most, power)
   prove power * ((1 << 136) + most) < ((1 << 128) - (1 << 62)) << 136 by { cases i }
 }

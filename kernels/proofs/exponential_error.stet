@@ -35,8 +35,6 @@ proof fn rounding_loses_little(n: Int, k: Int) {
     next_place = 1 << (56 * (11 - k))
     rounding_loses_little(n, k + 1)
     growth_fits(n * 256, k + 1)
-    prove exact_growth(n, k) == n * (coefficient(k) * next_place + exact_growth(n, k + 1))
-    shift_of_sum(56 * (11 - k), 56)
     product_loses_little(
       coefficient(k) + growth_recipe(n * 256, k + 1),
       exact_growth(n, k + 1) - growth_recipe(n * 256, k + 1) * next_place,
@@ -54,11 +52,8 @@ proof fn product_loses_little(sum: Int, lost: Int, n: Int, place: Int, count: In
 
   claim 0 <= now_lost <= (count + 1) * place * (1 << 56)
 
-  mul_monotonic(n, 1 << 56, lost)
   cut = sum * n - sum * n * 256 / (1 << 64) * (1 << 56)
   prove 0 <= cut < 1 << 56
-  mul_monotonic(cut, 1 << 56, place)
-  prove now_lost == cut * place + n * lost
 }
 
 // 1 plus the exact polynomial, in units of 2^-808. It's moved by `slack` * 2^-136 in a whole step,
@@ -109,10 +104,7 @@ proof fn curve_is_near(n: Int) {
   claim is_at_most_exp2(curve(n, -16), ratio(n, 1 << 64))
   claim is_at_least_exp2(curve(n, 10), ratio(n, 1 << 64))
 
-  if n == 0 {
-    laws.zero_exponent(ratio(1 << 808, 1 << 808), 1 << 64)
-    return
-  }
+  if n == 0 { return }
 
   (before, unit, now) = (ratio(n - 1, 1 << 64), ratio(1, 1 << 64), ratio(n, 1 << 64))
   curve_is_near(n - 1)
@@ -134,6 +126,8 @@ proof fn growth_is_near(n: Int) {
 
   curve_is_near(n)
   rounding_loses_little(n, 0)
+
+  // The slack of a part of a step is no more than that of a whole one.
   curve_is_moved(n, -16)
   curve_is_moved(n, 10)
   laws.lower_bound_loosens(curve(n, -16), e, ratio(factor - 16, 1 << 136), e)
@@ -151,7 +145,6 @@ proof fn power_is_near(i: Int) {
   claim power >= 1 << 127
   claim is_at_most_exp2(low, ratio(i, 256)) and is_at_least_exp2(high, ratio(i, 256))
 
-  prove every j in 0..256 { powers[j].value() >= 1 << 127 }
   prove every j in 0..256 {
     laws.is_seen_between(
       ratio(2 * powers[j].value() - 1, 1 << 128),
@@ -195,7 +188,6 @@ proof fn mantissa_is_near(fraction: Int) {
   power_is_near(i)
   growth_is_near(n)
   growth_fits(n * 256, 0)
-  prove growth < 3 << 126
   gain_is_near(power, growth)
   factor = (1 << 136) + growth
   (step, rest) = (ratio(i, 256), ratio(n, 1 << 64))
@@ -229,9 +221,7 @@ pub proof fn recipe_is_near(units: i128) {
 
   whole = units >> 64
   if whole < -65 {
-    laws.whole_exponent(0, 65)
     laws.upper_bound_loosens(ratio(1, 1 << 65), ratio(-65, 1), high, e)
-    unfold is_at_most_exp2(low, e)
     return
   }
 
@@ -250,7 +240,7 @@ pub proof fn recipe_is_near(units: i128) {
 
 proof fn place_of_unit(shift: Int) {
   require 0 <= shift < 128
-  claim Int(2).power(shift + 9) == 512 * u128.pow2(shift) by { cases shift }
+  claim Int(2).power(shift + 9) == 512 * u128.pow2(shift)
 }
 
 // Rounding down twice and then to nearest is the same as rounding to nearest once.
@@ -269,6 +259,8 @@ proof fn errors_are_outgrown(fraction: Int, long: Int, next_long: Int) {
   (now, next) = (ratio(fraction, 1 << 64), ratio(fraction + 1, 1 << 64))
   grown = moved(long, 768)
   unit_power_is_right()
+
+  // Even the least that this mantissa could be grows past the most that it could be.
   laws.lower_bounds_multiply(moved(long, -768), now, unit_power(0), ratio(1, 1 << 64), grown, next)
   laws.bounds_are_in_order(grown, next, moved(next_long, 768))
 }
@@ -284,12 +276,7 @@ proof fn mantissa_grows(fraction: Int) {
 
 proof fn grows_at_whole_number(whole: Int) {
   require -65 <= whole < 63
-  claim recipe((whole << 64) - 1) <= recipe(whole << 64) by { cases whole }
-}
-
-proof fn quotients_keep_order(a: Int, b: Int, divisor: Int) {
-  require 0 <= a <= b, divisor > 0
-  claim 0 <= a / divisor <= b / divisor
+  claim recipe((whole << 64) - 1) <= recipe(whole << 64)
 }
 
 proof fn next_is_no_less(units: i128) {
@@ -299,17 +286,11 @@ proof fn next_is_no_less(units: i128) {
   whole = units >> 64
   fraction = units - (whole << 64)
   if fraction == (1 << 64) - 1 {
-    prove units + 1 == (whole + 1) << 64
     if whole >= -66 { grows_at_whole_number(whole + 1) }
   } else if whole >= -65 {
     prove (units + 1) >> 64 == whole
     mantissa_grows(fraction)
     place_of_unit(62 - whole)
-    quotients_keep_order(
-      mantissa_recipe(fraction),
-      mantissa_recipe(fraction + 1),
-      u128.pow2(62 - whole),
-    )
   }
 }
 

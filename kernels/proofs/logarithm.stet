@@ -27,10 +27,5 @@ proof fn sum_fits(t: Int, k: Int) {
   decreases 8 - k
   claim 0 <= sum_recipe(t, k) <= coefficients[k]
 
-  if k < 7 {
-    sum_fits(t, k + 1)
-    prove coefficients[k + 1] <= coefficients[k] by { cases k }
-  }
-
-  mul_monotonic(t, 1 << 64, coefficients[k] - sum_recipe(t, k + 1))
+  if k < 7 { sum_fits(t, k + 1) }
 }

@@ -35,7 +35,6 @@ proof fn rounding_loses_little(t: Int, k: Int) {
     rounding_loses_little(t, k + 1)
     polynomials.times_multiplies(exact_from(k + 1), -1, t)
     prove exact_sum(t, k) == t * (coefficients[k] * next_place - exact_sum(t, k + 1))
-    shift_of_sum(64 * (7 - k), 64)
     product_loses_little(coefficients[k] - sum_recipe(t, k + 1), lost, t, next_place, 7 - k)
   }
 }
@@ -47,10 +46,7 @@ proof fn product_loses_little(sum: Int, lost: Int, t: Int, place: Int, count: In
 
   claim is_near(now_lost, 0, (count + 1) * place * (1 << 64))
 
-  cut = sum * t - sum * t / (1 << 64) * (1 << 64)
   product_is_bounded(t, 1 << 64, lost, count * place)
-  product_is_bounded(cut, 1 << 64, place, place)
-  prove now_lost == cut * place + t * lost
 }
 
 // The exact polynomial, in units of 2^-583. It's moved by `slack` * 2^-71 in a whole step, and by
@@ -79,7 +75,6 @@ proof fn rise_is_enough(a: Int, rise: Int) {
   claim is_at_most_exp2(ratio(a + 1, a), fine(rise))
 
   count = rise / (1 << 432)
-  prove rise > 0
   laws.seen_is_at_most(ratio((1 << 231) + ln_two_floor(), 1 << 231), 1, 151)
   laws.line_stays_below(1 << 231, ln_two_floor(), ratio(1, 1 << 151), count)
   mul_monotonic(rise - (1 << 432), count << 432, a)
@@ -91,8 +86,6 @@ proof fn rise_is_enough(a: Int, rise: Int) {
 proof fn rise_is_not_too_much(a: Int, rise: Int) {
   require a > 0, 0 <= (rise + (1 << 432)) * (a + 1) * (ln_two_floor() + 1) <= 1 << 663
   claim is_at_least_exp2(ratio(a + 1, a), fine(rise))
-
-  prove rise + (1 << 432) >= 0
 
   count = (rise + (1 << 432)) / (1 << 432)
   laws.seen_is_at_most(ratio((1 << 231) - ln_two_floor() - 1, 1 << 231), -1, 151)
@@ -131,10 +124,7 @@ proof fn curve_is_near(t: Int) {
   claim is_at_most_exp2(reduced(t), fine(curve(t, 5)))
   claim is_at_least_exp2(reduced(t), fine(curve(t, -3)))
 
-  if t == 0 {
-    laws.zero_exponent(reduced(0), 1 << 583)
-    return
-  }
+  if t == 0 { return }
 
   curve_is_near(t - 1)
   curve_rises_with_logarithm(t - 1)
@@ -208,6 +198,8 @@ proof fn parts_add_up(m: Int, step: Step, t: Int) {
   (sum, entry) = (sum_recipe(t, 0), step.logarithm.value() - 64)
   start = ratio(1 << 63, step.reciprocal)
   sum_is_near(t)
+
+  // The entry is bounded from both sides.
   laws.seen_is_at_most(start, entry + 1, 71)
   laws.seen_is_at_most(ratio(start.d, start.n), 1 - entry, 71)
   laws.lower_bounds_multiply(
@@ -288,6 +280,8 @@ proof fn only_top_bit(n: Int) {
   claim n == 127
 
   shift_is_power(n)
+
+  // A lower exponent gives too little, and a higher one too much.
   power_grows_with_exponent(2, n, 126)
   power_grows_with_exponent(2, 128, n)
 }

@@ -65,11 +65,7 @@ proof fn ceiling_is_above(p: [Int], limit: Int, t: Int) {
   require 0 <= t <= limit
   claim value(p, t) <= ceiling(p, limit)
 
-  if not p.is_empty() {
-    ceiling_is_above(p[1..], limit, t)
-    mul_monotonic(value(p[1..], t), max(ceiling(p[1..], limit), 0), t)
-    mul_monotonic(t, limit, max(ceiling(p[1..], limit), 0))
-  }
+  if not p.is_empty() { ceiling_is_above(p[1..], limit, t) }
 }
 
 // Whether the coefficients show that a * p(t) <= b * q(t), for every t from 0 to `limit`.

@@ -18,17 +18,6 @@ proof fn either_side(x: Ratio, e: Ratio, left: Int, right: Int) {
   shared = min(left, right)
   power_of_sum(2, max(-e.n, 0), shared)
   power_of_sum(2, max(e.n, 0), shared)
-  scaling_keeps_order(
-    x.n.power(e.d) * Int(2).power(max(-e.n, 0)),
-    x.d.power(e.d) * Int(2).power(max(e.n, 0)),
-    Int(2).power(shared),
-  )
-  unfold is_at_most_exp2(x, e)
-}
-
-proof fn scaling_keeps_order(a: Int, b: Int, scale: Int) {
-  require scale > 0
-  claim (a * scale <= b * scale) == (a <= b)
 }
 
 proof fn products_keep_order(a: Int, b: Int, c: Int, d: Int) {
@@ -41,14 +30,7 @@ proof fn powers_keep_order(a: Int, b: Int, k: Int) {
   decreases k
   claim (a.power(k) <= b.power(k)) == (a <= b)
 
-  if k > 1 {
-    powers_keep_order(a, b, k - 1)
-    if a <= b {
-      products_keep_order(a, b, a.power(k - 1), b.power(k - 1))
-    } else {
-      products_keep_order(b + 1, a, b.power(k - 1), a.power(k - 1))
-    }
-  }
+  if k > 1 { powers_keep_order(a, b, k - 1) }
 }
 
 // It doesn't matter how the exponent is written.
@@ -57,8 +39,6 @@ proof fn exponent_rescales(x: Ratio, e: Ratio, k: Int) {
   claim is_at_most_exp2(x, ratio(e.n * k, e.d * k)) == is_at_most_exp2(x, e)
 
   (left, right) = (max(-e.n, 0), max(e.n, 0))
-  either_side(x, e, left, right)
-  either_side(x, ratio(e.n * k, e.d * k), left * k, right * k)
   side_rescales(x.n, e.d, left, k)
   side_rescales(x.d, e.d, right, k)
   powers_keep_order(x.n.power(e.d) * Int(2).power(left), x.d.power(e.d) * Int(2).power(right), k)
@@ -70,7 +50,6 @@ proof fn side_rescales(n: Int, q: Int, p: Int, k: Int) {
 
   power_of_product(n.power(q), Int(2).power(p), k)
   power_of_power(n, q, k)
-  power_of_power(2, p, k)
 }
 
 proof fn numerators_add(x: Ratio, p: Int, y: Ratio, r: Int, q: Int) {
@@ -101,11 +80,10 @@ proof fn sides_multiply(a: Int, p: Int, b: Int, r: Int, q: Int) {
 }
 
 // 2^0 is 1.
-pub proof fn zero_exponent(x: Ratio, q: Int) {
+proof fn zero_exponent(x: Ratio, q: Int) {
   require x.n > 0, q > 0
   claim is_at_most_exp2(x, ratio(0, q)) == (x.n <= x.d)
 
-  either_side(x, ratio(0, q), 0, 0)
   powers_keep_order(x.n, x.d, q)
 }
 
@@ -126,12 +104,8 @@ pub proof fn lower_bound_loosens(x: Ratio, e: Ratio, y: Ratio, f: Ratio) {
   require is_at_most_exp2(x, e), y.is_at_most(x), e.is_at_most(f)
   claim is_at_most_exp2(y, f)
 
-  if y.n <= 0 {
-    unfold is_at_most_exp2(y, f)
-    return
-  }
+  if y.n <= 0 { return }
 
-  prove x.n > 0
   exponent_rescales(x, e, f.d)
   exponent_rescales(y, f, e.d)
   numerator_loosens(x, e.n * f.d, y, f.n * e.d, e.d * f.d)
@@ -156,24 +130,17 @@ proof fn numerator_loosens(x: Ratio, p: Int, y: Ratio, r: Int, q: Int) {
     Int(2).power(left),
     Int(2).power(right),
   )
-  mul_monotonic(Int(2).power(right), Int(2).power(right + r - p), y.d.power(q))
 }
 
 proof fn order_carries_over(a: Int, b: Int, c: Int, d: Int, left: Int, right: Int) {
   require b > 0, d > 0, left > 0, a * left <= b * right, c * b <= a * d
   claim c * left <= d * right
-
-  mul_monotonic(a * left, b * right, d)
-  mul_monotonic(c * b, a * d, left)
-  scaling_keeps_order(c * left, d * right, b)
 }
 
 // If x >= 2^e, the same goes for a larger number and a smaller exponent.
 pub proof fn upper_bound_loosens(x: Ratio, e: Ratio, y: Ratio, f: Ratio) {
   require is_at_least_exp2(x, e), x.is_at_most(y), f.is_at_most(e)
   claim is_at_least_exp2(y, f)
-
-  prove y.n > 0
 
   lower_bound_loosens(ratio(x.d, x.n), ratio(-e.n, e.d), ratio(y.d, y.n), ratio(-f.n, f.d))
 }
@@ -195,9 +162,6 @@ pub proof fn upper_bounds_multiply(x: Ratio, e: Ratio, y: Ratio, f: Ratio, z: Ra
   require is_at_least_exp2(x, e), is_at_least_exp2(y, f)
   require x.times(y).is_at_most(z), g.is_at_most(e.plus(f))
   claim is_at_least_exp2(z, g)
-
-  prove x.n * y.n > 0
-  prove z.n > 0
 
   lower_bounds_multiply(
     ratio(x.d, x.n),
@@ -259,11 +223,7 @@ proof fn ceiling_is_above(scaled: Int, bits: Int) {
 
   claim is_at_most_exp2(x, ratio(p, 1 << bits))
 
-  if bits == 0 {
-    whole_exponent(p, 0)
-    lower_bound_loosens(ratio(1 + p, 1), ratio(p, 1), x, ratio(p, 1))
-    return
-  }
+  if bits == 0 { return }
 
   q = 1 << (bits - 1)
   squared = (scaled * scaled + one() - 1) / one()
@@ -282,7 +242,6 @@ proof fn ceiling_is_above(scaled: Int, bits: Int) {
     ratio(p, q),
   )
   root_halves_exponent(x, p, q)
-  prove 1 << bits == 2 * q
 }
 
 proof fn root_halves_exponent(x: Ratio, p: Int, q: Int) {
@@ -290,7 +249,6 @@ proof fn root_halves_exponent(x: Ratio, p: Int, q: Int) {
   claim is_at_most_exp2(x, ratio(p, 2 * q))
 
   either_side(x.times(x), ratio(p, q), max(-p, 0), max(p, 0))
-  either_side(x, ratio(p, 2 * q), max(-p, 0), max(p, 0))
   power_of_product(x.n, x.n, q)
   power_of_product(x.d, x.d, q)
   power_of_sum(x.n, q, q)
@@ -306,7 +264,6 @@ pub proof fn seen_is_at_most(x: Ratio, p: Int, bits: Int) {
   scaled = (x.n * (1 + doublings) * one() + x.d - 1) / x.d
   prove x.n * (1 + doublings) * one() <= scaled * x.d
   ceiling_is_above(scaled, bits)
-  whole_exponent(0, doublings)
   lower_bounds_multiply(
     ratio(scaled, one()),
     ratio(log2_ceiling(scaled, bits), 1 << bits),
@@ -321,6 +278,7 @@ pub proof fn seen_is_between(low: Ratio, p: Int, bits: Int, high: Ratio) {
   require bits >= 0, is_seen_between(low, p, bits, high)
   claim is_at_most_exp2(low, ratio(p, 1 << bits)) and is_at_least_exp2(high, ratio(p, 1 << bits))
 
+  // The upper bound is a lower bound on the inverse.
   seen_is_at_most(low, p, bits)
   seen_is_at_most(ratio(high.d, high.n), -p, bits)
 }
@@ -332,14 +290,8 @@ pub proof fn line_stays_below(d: Int, rise: Int, e: Ratio, k: Int) {
   claim is_at_most_exp2(ratio(d + k * rise, d), ratio(k * e.n, e.d))
 
   (now, before) = (ratio(d + k * rise, d), ratio(d + (k - 1) * rise, d))
-  if k == 0 {
-    zero_exponent(now, e.d)
-  } else if now.n <= 0 {
-    unfold is_at_most_exp2(now, ratio(k * e.n, e.d))
-  } else {
+  if k > 0 and now.n > 0 {
     line_stays_below(d, rise, e, k - 1)
-    prove before.n > 0 by { cases rise >= 0 }
-    mul_nonnegative((k - 1) * d, rise * rise)
     lower_bounds_multiply(
       before,
       ratio((k - 1) * e.n, e.d),

@@ -12,8 +12,8 @@ spec fn is_good_line(a: Int, left: Int, right: Int) -> Bool {
 
 proof fn table_is_good(at: Int) {
   require 0 <= at < 192
-  claim 1 << 62 <= inverse_roots[at + 1] <= inverse_roots[at] <= 1 << 63 by { cases at }
-  claim is_good_line(64 + at, inverse_roots[at], inverse_roots[at + 1]) by { cases at }
+  claim 1 << 62 <= inverse_roots[at + 1] <= inverse_roots[at] <= 1 << 63
+  claim is_good_line(64 + at, inverse_roots[at], inverse_roots[at + 1])
 }
 
 proof fn line_is_near(a: Int, left: Int, right: Int, u: Int, v: Int) {
@@ -22,6 +22,7 @@ proof fn line_is_near(a: Int, left: Int, right: Int, u: Int, v: Int) {
   spec weight = (u + v) * (u + v) * (u + v)
   claim is_near((a * v + (a + 1) * u) * square(left * v + right * u), weight << 132, weight << 118)
 
+  // The cubic is the sum of these four terms.
   weighted(a * left * left, 1 << 132, 1 << 118, v * v * v)
   weighted((a + 1) * left * left + 2 * a * left * right, 3 << 132, 3 << 118, v * v * u)
   weighted(a * right * right + 2 * (a + 1) * left * right, 3 << 132, 3 << 118, v * u * u)
@@ -50,11 +51,8 @@ proof fn interpolation_is_near(a: Int, left: Int, right: Int, u: Int) {
 
   line = left * ((1 << 56) - u) + right * u
   mul_monotonic(u, 1 << 56, left - right)
-  prove 1 << 118 <= line <= 1 << 119
   line_is_near(a, left, right, u, (1 << 56) - u)
-  prove is_near(high * square(line), 1 << 300, 1 << 286)
   lost = inverse * (1 << 56) - line
-  prove 0 <= lost < 1 << 56
   product_is_bounded(lost, 1 << 56, 2 * line + lost, 1 << 121)
   product_is_bounded(high, 1 << 64, lost * (2 * line + lost), 1 << 177)
 }
@@ -77,8 +75,6 @@ proof fn first_root_is_near(high: Int, inverse: Int) {
   claim is_refined(high, root, inverse, 0)
 
   product_is_bounded(high * inverse - root * (1 << 64), 1 << 64, inverse, 1 << 63)
-  prove is_near(root * inverse, 1 << 124, 9 << 107)
-  mul_monotonic(1 << 62, inverse, root)
 }
 
 proof fn round_refines(high: Int, root: Int, inverse: Int, rounds: Int) {
@@ -95,26 +91,17 @@ proof fn round_refines(high: Int, root: Int, inverse: Int, rounds: Int) {
   product_lost = root * inverse - (1 << 124) + gain * (1 << 62)
   root_lost = root * factor - next_root * (1 << 63)
   inverse_lost = inverse * factor - next_inverse * (1 << 63)
-  prove 0 <= product_lost < 1 << 64
-  prove is_near(gain, 0, 73 << 42)
-  prove 0 <= root_lost < 1 << 64 and 0 <= inverse_lost < 1 << 64
 
-  product_is_bounded(root, 1 << 63, gain, 1 << 49)
   product_is_bounded(inverse, 1 << 64, gain, 1 << 49)
-  prove 0 <= next_root <= (1 << 62) + (rounds + 2) * (1 << 52)
-  prove 0 <= next_inverse <= (1 << 63) + (rounds + 1) * (1 << 52)
 
+  // Both are scaled by the same factor, so only rounding adds much to the drift in their ratio.
   drift = high * inverse - root * (1 << 64)
   prove (high * next_inverse - next_root * (1 << 64)) * (1 << 63)
     == drift * (1 << 63) + drift * gain - high * inverse_lost + root_lost * (1 << 64)
   product_is_bounded(drift, 1 << 66, gain, 1 << 49)
-  prove 0 <= high * inverse_lost <= 1 << 128
-  prove is_near(high * next_inverse, next_root * (1 << 64), (4 + 3 * rounds) * (1 << 64))
 
   product_error_squares(root * inverse, gain, product_lost, rounds)
   rounding_moves_little(root, inverse, factor, root_lost, inverse_lost)
-  prove next_root * next_inverse * (1 << 126)
-    == (root * factor - root_lost) * (inverse * factor - inverse_lost)
 }
 
 // (1 - 2 g) (1 + g)^2 is 1 - 3 g^2 - 2 g^3, so each round doubles the bits that are right.
@@ -158,24 +145,17 @@ proof fn newton_is_near(m: Int, root: Int, inverse: Int, residual: Int, correcti
   claim is_near(correction, 0, 1 << 73)
   claim is_estimate(root * (1 << 64) + correction, m)
 
-  cut = residual - (residual >> 16) * (1 << 16)
-  product_is_bounded(cut, 1 << 16, inverse, 3 << 62)
   product_is_bounded(residual >> 16, 1 << 55, inverse % 2, 1)
   lost = residual * inverse - correction * (1 << 61)
   prove is_near(lost, 0, 1 << 80)
-  product_is_bounded(residual, 1 << 70, inverse, 3 << 62)
-  prove is_near(correction, 0, 1 << 73)
 
-  estimate = root * (1 << 64) + correction
+  // The correction cancels the residual, and leaves three small terms in the estimate's square.
   gap = root * inverse - (1 << 124)
-  prove square(estimate) - (m / 16) * (1 << 128)
+  prove square(root * (1 << 64) + correction) - (m / 16) * (1 << 128)
     == square(correction) + 16 * residual * gap - 16 * root * lost
   product_is_bounded(correction, 1 << 73, correction, 1 << 73)
   product_is_bounded(residual, 1 << 70, gap, 1 << 69)
-  product_is_bounded(root, 3 << 61, lost, 1 << 80)
-  prove is_near(square(estimate), m * (1 << 124), 7 << 145)
   mul_monotonic(inverse, (1 << 63) + (1 << 53), root)
-  prove estimate >= 63 << 119
 }
 
 proof fn residual_is_small(m: Int, root: Int, inverse: Int) {
@@ -184,7 +164,6 @@ proof fn residual_is_small(m: Int, root: Int, inverse: Int) {
 
   high = m / (1 << 64)
   product_is_bounded(root, 1 << 63, high * inverse - root * (1 << 64), 7 << 64)
-  product_is_bounded(high, 1 << 64, root * inverse - (1 << 124), 1 << 69)
 }
 
 // Rounding the nudged estimate down gives the root of n, or one more.
@@ -194,15 +173,8 @@ proof fn candidate_is_near(n: Int, scale: Int, m: Int, estimate: Int, candidate:
   claim 1 <= candidate <= 1 << 98
   claim square(candidate - 1) <= n < square(candidate + 1)
 
-  prove candidate >= 0
-
-  mul_monotonic(1 << 30, scale, candidate)
   square_grows(estimate + (1 << 22), (candidate + 1) * scale)
-  prove n * square(scale) < square(candidate + 1) * square(scale)
-  prove n < square(candidate + 1)
-  prove candidate >= 1
   square_grows((candidate - 1) * scale, estimate - (1 << 22))
-  prove square(candidate - 1) * square(scale) <= n * square(scale)
 }
 
 // An even shift brings x to one of the top two bits, and shifts its root by half as much.
@@ -212,6 +184,4 @@ proof fn scaling_fits(x: Int, zeros: Int) {
   spec k = zeros / 2
   claim 1 << 126 <= x * u128.pow2(2 * k) < 1 << 128
   claim u128.pow2(30 + k) >= 1 << 30 and square(u128.pow2(30 + k)) == u128.pow2(2 * k) * (1 << 60)
-
-  cases zeros
 }
