@@ -48,22 +48,38 @@ number, and JSON holds that as a string. Most decimals, such as 0.1, are rounded
 ledger should count whole cents where its sums have to be exact.
 
 ## What's proved
-- No call in the two tables allocates or frees memory, apart from printing. That isn't checked for
-  a JavaScript build.
-- `add`, `sub`, `neg` and `abs` are exact, and `mul` is correctly rounded. Each reports overflow
-  when its answer doesn't fit, and only then.
+These hold for every input. The claims are in sixtyfour.stet, and take Stet's standard library as
+given.
+
+- No call in the two tables can panic. None allocates or frees memory, apart from printing, though
+  that isn't checked for a JavaScript build.
+- `add`, `sub`, `neg` and `abs` are exact, and `mul` and `div` give the nearest number, with ties to
+  even. Each reports overflow when its answer doesn't fit, and only then.
 - `div` reports division by zero when the divisor is zero, and only then.
-- `sqrt`, `log2` and `exp2` fail for just the inputs in the table, and `exp2` is never negative.
+- `sqrt`, `log2` and `exp2` fail for just the inputs in the table.
+- `sqrt` gives the largest number whose square doesn't exceed its input.
+- `log2` is within 0.62 of a unit of the true logarithm, and is exact for a power of two.
+- `exp2` is within 0.8 of a unit of the true power, and is exact for a whole number from -64 to 62.
+  It's never negative, and it never decreases as its argument grows.
+- `log2` and `exp2` give just the bits of a `recipe` in kernels/, which is written in plain
+  integers. The recipes read the same tables as the code does, and it's only tested that those
+  haven't changed.
 - The conversions of Ints, units and bits are exact, and `floor` rounds down.
-- No call can panic, apart from `sqrt`, `parse` and printing. Those check their own steps for
-  overflow as they run, and no test has made such a check fail.
+- `parse` gives the nearest number to a decimal of any length, with ties to even. It refuses only
+  what isn't a decimal or doesn't fit, and says which. A printed number reads back as itself.
+
+Stet's claims have no real numbers, so kernels/powers.stet says what a true power is: x is at most
+2^(p / q) when x^q is at most 2^p. The two error bounds are stated in those terms.
 
 ## What's only tested
-- The rounding and overflow of `div`, the result of `sqrt`, and reading and printing decimals. The
-  tests compare them with plain versions on big integers, on ties, edge values and random inputs.
-- The accuracy of `log2` and `exp2`. The comments in kernels/ work out that they're within 0.62 and
-  0.8 of a unit, and the tests hold them to that, against versions that use other algorithms.
-- That `exp2` never decreases. It follows from that analysis, and is tested wherever two table
-  entries meet, and at random.
-- That every machine gets the same bits. The tests pin checksums of the results, which have matched
-  on x86-64, in Wasm and in JavaScript.
+- That the bits of `log2` and `exp2` stay the same from one version to the next. The tests pin every
+  table entry, and checksums of over 250,000 answers of each.
+- That every machine gets the same bits. The proofs are about the source, and not what it's compiled
+  to. The checksums are run as native code, with and without optimizing, as Wasm and as JavaScript.
+  The only processor that has been tried is x86-64.
+- That a printed decimal is the shortest one, and that JSON carries it.
+- The values of the constants, and that `<` puts numbers in order.
+
+The tests also compare the arithmetic with plain versions on big integers, on ties, edge values and
+random inputs. Those for `log2` and `exp2` use other algorithms, so they'd show a mistake in what
+the claims take a true power to be.

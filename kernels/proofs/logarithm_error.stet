@@ -182,6 +182,8 @@ spec fn is_seen_near(step: Step) -> Bool {
     and laws.is_seen_at_most(ratio(step.reciprocal, 1 << 63), 65 - step.logarithm.value(), 71)
 }
 
+// If an entry is wrong, the prover searches here for many minutes before it gives up. The test of
+// the tables in logarithm.tests fails at once, so run that first.
 proof fn table_is_near() {
   claim every i in 0..256 { is_seen_near(steps[i]) }
 }
