@@ -67,6 +67,7 @@ given.
 - The conversions of Ints, units and bits are exact, and `floor` rounds down.
 - `parse` gives the nearest number to a decimal of any length, with ties to even. It refuses only
   what isn't a decimal or doesn't fit, and says which. A printed number reads back as itself.
+- A format such as JSON reads a number's text just as `parse` does, and refuses what it refuses.
 
 Stet's claims have no real numbers, so kernels/powers.stet says what a true power is: x is at most
 2^(p / q) when x^q is at most 2^p. The two error bounds are stated in those terms.
@@ -77,7 +78,7 @@ Stet's claims have no real numbers, so kernels/powers.stet says what a true powe
 - That every machine gets the same bits. The proofs are about the source, and not what it's compiled
   to. The checksums are run as native code, with and without optimizing, as Wasm and as JavaScript.
   The only processor that has been tried is x86-64.
-- That a printed decimal is the shortest one, and that JSON carries it.
+- That a printed decimal is the shortest one, and that JSON holds it as a string.
 - The values of the constants, and that `<` puts numbers in order.
 
 The tests also compare the arithmetic with plain versions on big integers, on ties, edge values and

@@ -381,6 +381,9 @@ pub Fixed is FromText {
   misfit = "must be a decimal that fits in a 64.64 number"
 
   fn read(text: Str) -> Fixed? {
+    claim never panics
+    claim if Fixed.parse(text) returns x { result == x } else { result is none }
+
     Fixed.parse(text) catch _ { return none }
   }
 }

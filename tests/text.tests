@@ -91,3 +91,9 @@ test "JSON carries every bit" {
   expect json.encode([one.neg(), unit]) == `["-1","0.00000000000000000005"]`
   expect json.decode<List<Fixed>>(json.encode(edges)) == edges
 }
+
+test "JSON that isn't a decimal in a string, or doesn't fit, is refused" {
+  text =
+    each(`""`, `"abc"`, `"1e3"`, `"9223372036854775808"`, `"-9223372036854775809"`, `1.5`, `null`)
+  expect json.decode<Fixed>(text) fails _
+}
