@@ -44,6 +44,18 @@ pub const unit: Fixed = Fixed { units: 1 }
 pub const min_value: Fixed = Fixed { units: i128.min_value() }
 pub const max_value: Fixed = Fixed { units: i128.max_value() }
 
+pub proof fn constants_have_their_values() {
+  claim zero.units == 0 and unit.units == 1 and one == Fixed.from_int(1)
+  claim min_value.units == -(1 << 127) and max_value.units == (1 << 127) - 1
+}
+
+// The claim that exp2 never decreases is stated with `<=`, so it means nothing without this.
+pub proof fn numbers_compare_by_value(a: Fixed, b: Fixed) {
+  claim (a == b) == (a.units == b.units)
+  claim (a < b) == (a.units < b.units)
+  claim (a <= b) == (a.units <= b.units)
+}
+
 // Whether a Fixed can hold this many units.
 spec fn fits(units: Int) -> Bool { -(1 << 127) <= units < 1 << 127 }
 
