@@ -67,7 +67,8 @@ given.
 - The conversions of Ints, units and bits are exact, and `floor` rounds down.
 - The constants have their values, and `==` and `<` compare numbers by value.
 - `parse` gives the nearest number to a decimal of any length, with ties to even. It refuses only
-  what isn't a decimal or doesn't fit, and says which. A printed number reads back as itself.
+  what isn't a decimal or doesn't fit, and says which.
+- A printed number reads back as itself, and no decimal with fewer digits after its point does.
 - A format such as JSON reads a number's text just as `parse` does, and refuses what it refuses.
 
 Stet's claims have no real numbers, so kernels/powers.stet says what a true power is: x is at most
@@ -79,7 +80,8 @@ Stet's claims have no real numbers, so kernels/powers.stet says what a true powe
 - That every machine gets the same bits. The proofs are about the source, and not what it's compiled
   to. The checksums are run as native code, with and without optimizing, as Wasm and as JavaScript.
   The only processor that has been tried is x86-64.
-- That a printed decimal is the shortest one, and that JSON holds it as a string.
+- Which text is printed where several have that few digits, as `1` and `+01` do, and that JSON holds
+  it as a string.
 
 The tests also compare the arithmetic with plain versions on big integers, on ties, edge values and
 random inputs. Those for `log2` and `exp2` use other algorithms, so they'd show a mistake in what

@@ -360,11 +360,24 @@ pub proof fn text_reads_back(x: Fixed) {
   fits_after_rounding(x.units, decimal.numerator(), decimal.denominator())
 }
 
+// No text that reads as this number has fewer digits after its point than the printed one.
+pub proof fn text_is_shortest(x: Fixed, other: Str) {
+  spec printed = written(x.text().bytes)
+  spec rival = written(other.bytes)
+
+  claim if Fixed.parse(other) returns y and y == x { printed.fraction.size <= rival.fraction.size }
+
+  if is_text_of(other.bytes, x.units) { text_has_enough_places(rival, x) }
+}
+
 pub Fixed is Shown {
   // Returns the shortest decimal that `parse` reads back as this number.
   fn text(self) -> Text {
     claim never panics
     claim is_text_of(result.bytes, @units)
+    claim every places in 0..written(result.bytes).fraction.size {
+      digits.is_too_few(places, @magnitude().low)
+    }
 
     magnitude = @magnitude()
     var out = if @units < 0 { "-{magnitude.high}" } else { "{magnitude.high}" }

@@ -14,6 +14,14 @@ pub spec fn is_spelling(digits: [u8], fraction: Int) -> Bool {
   are_digits(digits) and -pow10(digits.size) < 2 * gap < pow10(digits.size)
 }
 
+// Whether every decimal with this many places is over half a unit from `fraction`. `rest` is the
+// gap to the one below, and `margin` is half a unit. Both count 2^-65 of the last place.
+pub spec fn is_too_few(places: Int, fraction: u64) -> Bool {
+  margin = pow10(places)
+  rest = 2 * fraction * margin % (1 << 65)
+  margin < rest < (1 << 65) - margin
+}
+
 // Appends the fewest digits that `read_fraction` takes back to `fraction`, which is at most 20.
 pub fn write_fraction(edit out: Text, fraction: u64) {
   proved require fraction != 0
@@ -22,6 +30,7 @@ pub fn write_fraction(edit out: Text, fraction: u64) {
   claim (old out).size < out.size <= (old out).size + 20
   claim out.bytes[..(old out).size] == (old out).bytes
   claim is_spelling(out.bytes[(old out).size..], fraction)
+  claim every places in 0..out.size - (old out).size { is_too_few(places, fraction) }
 
   // This is Steele and White's method. `rest` is what the digits so far leave out, and `margin` is
   // half a unit. Both count 2^-65 of the last digit's place.
@@ -31,7 +40,9 @@ pub fn write_fraction(edit out: Text, fraction: u64) {
   for count in 0..20 {
     invariant out.bytes == (old out).bytes + done and done.size == count
     invariant is_unfinished(done, fraction, rest, margin)
+    invariant every places in 0..count { is_too_few(places, fraction) }
 
+    proof unfinished_is_too_few(done, fraction, rest, margin)
     proof next_digit_fits(done, fraction, rest, margin)
     digit = Int((rest * 10) >> 65)
     (rest, margin) = ((rest * 10) & (place - 1), margin * 10)

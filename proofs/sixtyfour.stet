@@ -24,6 +24,23 @@ proof fn parts_round_together(decimal: Written, fraction: i128) {
   fits_after_rounding(units, decimal.numerator(), decimal.denominator())
 }
 
+// `is_too_few` agrees with `parse`: a decimal that rounds to a number has enough places for it.
+proof fn text_has_enough_places(decimal: Written, x: Fixed) {
+  require is_nearest(x.units, decimal.numerator(), decimal.denominator())
+  claim not digits.is_too_few(decimal.fraction.size, x.magnitude().low)
+
+  scale = decimal.denominator()
+  count = value_of_digits(decimal.whole, 10) * scale + value_of_digits(decimal.fraction, 10)
+  magnitude = x.magnitude()
+  toward_x = if decimal.is_negative == (x.units < 0) { count } else { -count }
+  prove -scale <= 2 * (toward_x * (1 << 64) - magnitude.value() * scale) <= scale
+  digits.near_decimal_has_enough_places(
+    toward_x - magnitude.high * scale,
+    decimal.fraction.size,
+    magnitude.low,
+  )
+}
+
 // What's printed before the point.
 spec fn front_text(is_negative: Bool, whole: Int) -> [u8] {
   (if is_negative { ['-'] } else { [] }) + signed_decimal(whole)
@@ -43,6 +60,7 @@ proof fn parts_are_text(
   require text == front_text(is_negative, whole) + tail, digits.is_spelling(after_point, fraction)
 
   claim is_text_of(text, if is_negative { -magnitude } else { magnitude })
+  claim written(text).fraction == after_point
 
   before_point = signed_decimal(whole)
   prove (before_point + tail).find('.')

@@ -49,6 +49,37 @@ spec fn is_unfinished(digits: [u8], fraction: Int, rest: Int, margin: Int) -> Bo
     and margin <= rest <= (1 << 65) - margin
 }
 
+// An odd count of 2^-bits takes `bits` decimal places to write exactly.
+proof fn odd_count_is_long(odd: Int, bits: Int, decimal: Int, places: Int) {
+  require odd % 2 != 0, 0 <= places < bits
+  decreases places
+  claim odd * pow10(places) != decimal * Int(2).power(bits)
+
+  prove Int(2).power(bits) == 2 * Int(2).power(bits - 1)
+
+  if places > 0 { odd_count_is_long(5 * odd, bits - 1, decimal, places - 1) }
+}
+
+// No decimal this short is exactly half a unit from a number, so no tie can make it read back.
+proof fn unfinished_is_too_few(digits: [u8], fraction: u64, rest: i128, margin: i128) {
+  require digits.size < 20, is_unfinished(digits, fraction, rest, margin)
+  claim is_too_few(digits.size, fraction)
+
+  below = value_of_digits(digits, 10)
+  prove Int(2).power(65) == 1 << 65
+  odd_count_is_long(2 * fraction - 1, 65, below, digits.size)
+  odd_count_is_long(2 * fraction + 1, 65, below + 1, digits.size)
+  prove margin < rest < (1 << 65) - margin
+  prove 2 * fraction * margin % (1 << 65) == rest
+}
+
+pub proof fn near_decimal_has_enough_places(decimal: Int, places: Int, fraction: u64) {
+  require -pow10(places) <= 2 * (decimal * (1 << 64) - fraction * pow10(places)) <= pow10(places)
+  claim not is_too_few(places, fraction)
+
+  cases decimal <= 2 * fraction * pow10(places) / (1 << 65)
+}
+
 proof fn next_digit_fits(digits: [u8], fraction: u64, rest: i128, margin: i128) {
   spec digit = rest * 10 / (1 << 65)
   spec next_rest = rest * 10 % (1 << 65)
