@@ -55,8 +55,6 @@ proof fn odd_count_is_long(odd: Int, bits: Int, decimal: Int, places: Int) {
   decreases places
   claim odd * pow10(places) != decimal * Int(2).power(bits)
 
-  prove Int(2).power(bits) == 2 * Int(2).power(bits - 1)
-
   if places > 0 { odd_count_is_long(5 * odd, bits - 1, decimal, places - 1) }
 }
 
@@ -66,18 +64,13 @@ proof fn unfinished_is_too_few(digits: [u8], fraction: u64, rest: i128, margin: 
   claim is_too_few(digits.size, fraction)
 
   below = value_of_digits(digits, 10)
-  prove Int(2).power(65) == 1 << 65
   odd_count_is_long(2 * fraction - 1, 65, below, digits.size)
   odd_count_is_long(2 * fraction + 1, 65, below + 1, digits.size)
-  prove margin < rest < (1 << 65) - margin
-  prove 2 * fraction * margin % (1 << 65) == rest
 }
 
 pub proof fn near_decimal_has_enough_places(decimal: Int, places: Int, fraction: u64) {
   require -pow10(places) <= 2 * (decimal * (1 << 64) - fraction * pow10(places)) <= pow10(places)
   claim not is_too_few(places, fraction)
-
-  cases decimal <= 2 * fraction * pow10(places) / (1 << 65)
 }
 
 proof fn next_digit_fits(digits: [u8], fraction: u64, rest: i128, margin: i128) {
