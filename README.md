@@ -78,8 +78,8 @@ Stet's claims have no real numbers, so kernels/powers.stet says what a true powe
 - That the bits of `log2` and `exp2` stay the same from one version to the next. The tests pin every
   table entry, and checksums of over 250,000 answers of each.
 - That every machine gets the same bits. The proofs are about the source, and not what it's compiled
-  to. The checksums are run as native code, with and without optimizing, as Wasm and as JavaScript.
-  The only processor that has been tried is x86-64.
+  to. Checksums of the arithmetic, printing and parsing are run as native code, with and without
+  optimizing, as Wasm and as JavaScript. The only processor that has been tried is x86-64.
 - Which text is printed where several have that few digits, as `1` and `+01` do, and that JSON holds
   it as a string.
 

@@ -67,3 +67,25 @@ test "answers that are close to rounding the other way stay as they are" {
     == 103_590_504_135_623_570_203_446_942_756_568_457_618
   expect Fixed.from_units(32_908_271_346_532_465_240).log2().units == 15_404_581_701_176_408_520
 }
+
+// Returns numbers of every size and both signs. Those that are 128 apart have the same size.
+fn spread(i: Size) -> Fixed {
+  bits = U128 { high: u64(i) *% golden, low: u64(i) *% u64(i) *% golden }
+  Fixed.from_units(bits.wrap_to_i128() >> (i % 128))
+}
+
+// These checksums were worked out with Python's fractions module.
+test "every machine gets the same sums, and prints and reads the same decimals" {
+  var sums: u64 = 0, printed: u64 = 0, parsed: u64 = 0
+  for i in 0..5000 {
+    (a, b) = (spread(i), spread(i + 128))
+    sums = mixed(sums, a.add(b).bits() catch :overflow { u128.zero })
+    sums = mixed(sums, a.sub(b).bits() catch :overflow { u128.zero })
+    for byte in "{a}".bytes { printed = mixed(printed, U128 { low: byte }) }
+    parsed = mixed(parsed, Fixed.parse("{a.floor()}.{a.bits().low}{b.bits().low}").bits())
+  }
+
+  expect sums == 0xde6e_5837_59aa_a37c
+  expect printed == 0x380c_0363_9852_a6ed
+  expect parsed == 0x4290_d63f_045f_3423
+}
