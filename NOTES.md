@@ -7,6 +7,14 @@
   2^63.
 - **When does a result "not fit"?** We round first, and report overflow if the rounded result is
   out of range. So a product that's less than half a unit past the largest number is that number.
+  9223372036854775807.00000000000000000005 times 1.0000000000000000001 is one. The other choice is
+  to report overflow whenever the true result is out of range, however slightly.
+- **Must a JavaScript build stay off the heap too?** SPEC.md makes no exception, but that build
+  allocates as it does arithmetic, and the package can't choose how it holds a 128-bit number. So
+  README.md sends those users to Wasm. The other choice is not to support JavaScript.
+- **Should log2 never decrease, like exp2?** SPEC.md doesn't ask for it, and it does decrease, as at
+  290. That could hurt a price formula that subtracts two logarithms and expects no negative answer.
+  A cure would change log2's bits, so it's cheapest before anyone depends on them.
 
 ## Rules that must always hold
 A *unit* is 2^-64, the gap between one number and the next.
@@ -17,13 +25,13 @@ A *unit* is 2^-64, the gap between one number and the next.
 3. A square root is the largest number whose square doesn't exceed my input.
 4. log2 and exp2 are less than one unit from the true value.
 5. exp2 never goes down when its argument goes up.
-6. Arithmetic never allocates or frees memory, so it can't pause my frame.
+6. Arithmetic never allocates or frees memory, so it can't pause my frame, unless I build for
+   JavaScript.
 7. The same inputs give me the same bits on every machine.
 
 ## Other rules
 - Zero divided by zero is `:division_by_zero`, like anything else divided by zero.
 - The square root of a negative number, and log2 of one that isn't positive, are `:out_of_domain`.
-- log2 isn't promised to be monotonic. Between two very close inputs it can go down by one unit.
 - exp2 never reports underflow. Below -65 its result is zero, which is still within a unit.
 - The exact bits that log2 and exp2 return are part of the interface, since peers on different
   versions have to agree. A change to them is a breaking change, even if it's more accurate.

@@ -1,7 +1,8 @@
 # sixtyfour
 A Stet package for signed fixed-point numbers with 64 integer bits and 64 fraction bits. It's for
 simulations, lockstep games and ledgers that have to agree to the bit on every machine. It uses no
-floats, its arithmetic never touches the heap, and nothing wraps.
+floats, and nothing wraps. In native code and Wasm, its arithmetic never touches the heap. A
+JavaScript build gives the same bits but does allocate, so use Wasm where a pause would matter.
 
 Add it to your program with `stet add PATH/TO/THIS/FOLDER local/sixtyfour`, and then:
 
@@ -35,6 +36,10 @@ with `==` and `<`. The constants are `zero`, `one`, `unit`, `min_value` and `max
 Those failures are the cases of `MathError`. The times are from examples/benchmark.stet, on one
 core of a 2 GHz Xeon.
 
+Unlike `exp2`, `log2` can go down by one unit between two very close inputs. For example, log2(290)
+is one unit less than log2 of the number just below 290. So `b.log2().sub(a.log2())` can be negative
+when `b` is larger than `a`.
+
 | To convert | In | Out |
 |-|-|-|
 | An Int | `Fixed.from_int(n)` | `a.floor()` |
@@ -51,8 +56,8 @@ ledger should count whole cents where its sums have to be exact.
 These hold for every input. The claims are in sixtyfour.stet, and take Stet's standard library as
 given.
 
-- No call in the two tables can panic. None allocates or frees memory, apart from printing, though
-  that isn't checked for a JavaScript build.
+- No call in the two tables can panic. None but printing allocates or frees memory, except in a
+  JavaScript build.
 - `add`, `sub`, `neg` and `abs` are exact, and `mul` and `div` give the nearest number, with ties to
   even. Each reports overflow when its answer doesn't fit, and only then.
 - `div` reports division by zero when the divisor is zero, and only then.
