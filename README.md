@@ -59,7 +59,7 @@ given.
 - No call in the two tables can panic. None but printing allocates or frees memory, except in a
   JavaScript build.
 - `add`, `sub`, `neg` and `abs` are exact, and `mul` and `div` give the nearest number, with ties to
-  even. Each reports overflow when its answer doesn't fit, and only then.
+  even. Each reports overflow when its rounded answer doesn't fit, and only then.
 - `div` reports division by zero when the divisor is zero, and only then.
 - `sqrt`, `log2` and `exp2` fail for just the inputs in the table.
 - `sqrt` gives the largest number whose square doesn't exceed its input.
@@ -85,8 +85,8 @@ Stet's claims have no real numbers, so kernels/powers.stet says what a true powe
 - That every machine gets the same bits. The proofs are about the source, and not what it's compiled
   to. Checksums of the arithmetic, printing and parsing are run as native code, with and without
   optimizing, as Wasm and as JavaScript. The only processor that has been tried is x86-64.
-- Which text is printed where several have that few digits, as `1` and `+01` do, and that JSON holds
-  it as a string.
+- The rest of how a number prints: that it has no `+` or padding in front, that it's the closest of
+  the shortest decimals, and that JSON holds it as a string.
 
 The tests also compare the arithmetic with plain versions on big integers, on ties, edge values and
 random inputs. Those for `log2` and `exp2` use other algorithms, so they'd show a mistake in what
