@@ -1,8 +1,10 @@
 # sixtyfour
 A Stet package for signed fixed-point numbers with 64 integer bits and 64 fraction bits. It's for
 simulations, lockstep games and ledgers that have to agree to the bit on every machine. It uses no
-floats, and nothing wraps. In native code and Wasm, its arithmetic never touches the heap. A
-JavaScript build gives the same bits but does allocate, so use Wasm where a pause would matter.
+floats, nothing wraps, and its arithmetic never touches the heap.
+
+Build it as native code or as Wasm. **JavaScript builds are unsupported,** because they keep wide
+integers on the heap, so any arithmetic could pause a frame. In a browser or Node, use Wasm.
 
 Add it to your program with `stet add PATH/TO/THIS/FOLDER local/sixtyfour`, and then:
 
@@ -56,8 +58,7 @@ ledger should count whole cents where its sums have to be exact.
 These hold for every input. The claims are in sixtyfour.stet, and take Stet's standard library as
 given.
 
-- No call in the two tables can panic. None but printing allocates or frees memory, except in a
-  JavaScript build.
+- No call in the two tables can panic. None but printing allocates or frees memory.
 - `add`, `sub`, `neg` and `abs` are exact, and `mul` and `div` give the nearest number, with ties to
   even. Each reports overflow when its rounded answer doesn't fit, and only then.
 - `div` reports division by zero when the divisor is zero, and only then.
@@ -84,7 +85,7 @@ Stet's claims have no real numbers, so kernels/powers.stet says what a true powe
   table entry, and checksums of over 250,000 answers of each.
 - That every machine gets the same bits. The proofs are about the source, and not what it's compiled
   to. Checksums of the arithmetic, printing and parsing are run as native code, with and without
-  optimizing, as Wasm and as JavaScript. The only processor that has been tried is x86-64.
+  optimizing, as Wasm, and even as JavaScript. The only processor that has been tried is x86-64.
 - The rest of how a number prints: that it has no `+` or padding in front, that it's the closest of
   the shortest decimals, and that JSON holds it as a string.
 
