@@ -8,6 +8,7 @@ pub module
 part proofs/sixtyfour
 
 import u128 { U128 }
+import ./kernels/cosine { quarter_turn }
 import ./kernels/digits { are_digits }
 import ./kernels/exponential
 import ./kernels/logarithm
@@ -43,6 +44,9 @@ pub const unit: Fixed = Fixed { units: 1 }
 
 pub const min_value: Fixed = Fixed { units: i128.min_value() }
 pub const max_value: Fixed = Fixed { units: i128.max_value() }
+
+// The number nearest to 2 pi. Angles count turns, so divide radians by this.
+pub const tau: Fixed = Fixed { units: 115_904_311_329_233_965_478 }
 
 pub proof fn constants_have_their_values() {
   claim zero.units == 0 and unit.units == 1 and one == Fixed.from_int(1)
@@ -292,6 +296,12 @@ pub proof fn exp2_of_a_whole_number_is_exact(n: Int) {
 
   prove every k in -64..63 { exponential.recipe(k << 64) == 1 << (k + 64) }
 }
+
+// Returns the sine of this many turns, to within one unit. It never decreases from -0.25 to 0.25.
+pub fn Fixed.sin(self) -> Fixed { Fixed { units: cosine.of(u64.wrap(@units) -% quarter_turn) } }
+
+// Returns the cosine of this many turns, to within one unit.
+pub fn Fixed.cos(self) -> Fixed { Fixed { units: cosine.of(u64.wrap(@units)) } }
 
 // A text cut into a sign, what comes before its first point, and what comes after that.
 spec data Written { is_negative: Bool, whole: List<u8>, fraction: List<u8> }

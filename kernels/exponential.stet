@@ -129,16 +129,7 @@ inline fn scaled(x: U128, factor: u64) -> U128 {
 }
 
 // Returns the terms of the series for 2^(1 / 256), from the constant 1 to the last that isn't 0.
-fn step_terms() -> List<Nat> {
-  rate = series.ln_two().shr(8)
-  var terms = List<Nat>(), term = series.one()
-  while not term.is_zero() {
-    terms.push(term)
-    term = series.divide_by(series.multiply(term, rate), u64(terms.size))
-  }
-
-  terms
-}
+fn step_terms() -> List<Nat> { series.exponential_terms(series.ln_two().shr(8)) }
 
 fn power_table() -> [U128; 256] {
   var step = Nat.zero()

@@ -27,6 +27,46 @@ pub fn ln_ratio(n: u64, d: u64) -> Nat {
   sum.shl(1)
 }
 
+// Returns the terms of the series for e^x, from the constant 1 to the last that isn't 0.
+pub fn exponential_terms(x: Nat) -> List<Nat> {
+  var terms = List<Nat>(), term = one()
+  while not term.is_zero() {
+    terms.push(term)
+    term = divide_by(multiply(term, x), u64(terms.size))
+  }
+
+  terms
+}
+
+// Returns the cosine of x radians, which has to be less than a right angle.
+pub fn cosine(x: Nat) -> Nat {
+  var added = Nat.zero(), taken = Nat.zero()
+  for k, term in exponential_terms(x) {
+    if k % 4 == 0 { added = added.add(term) }
+    if k % 4 == 2 { taken = taken.add(term) }
+  }
+
+  added.checked_sub(taken) else panic("the cosine of an acute angle is positive")
+}
+
+// Returns 2 pi.
+pub fn tau() -> Nat { arctangent(1, 1).shl(3) }
+
+// Returns the arctangent of n / d in radians, by Euler's series, whose terms are all positive.
+pub fn arctangent(n: u64, d: u64) -> Nat {
+  require 0 < d <= 256, n <= d
+
+  norm = n * n + d * d
+  var sum = Nat.zero(), term = divide(Nat.from_u64(n * d), Nat.from_u64(norm)), k: u64 = 0
+  while not term.is_zero() {
+    sum = sum.add(term)
+    k += 2
+    term = divide_by(term.mul(Nat.from_u64(k * n * n)), (k + 1) * norm)
+  }
+
+  sum
+}
+
 pub fn multiply(a: Nat, b: Nat) -> Nat { a.mul(b).shr(precision) }
 
 pub fn divide(a: Nat, b: Nat) -> Nat { whole_quotient(a.shl(precision), b) }

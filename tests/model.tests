@@ -1,5 +1,5 @@
 // Slow and obvious versions of the arithmetic, on integers of any size. They're written from
-// SPEC.md, and call none of the package's arithmetic.
+// SPEC.md and NOTES.md, and call none of the package's arithmetic.
 import big { Integer, Nat }
 import sixtyfour { Fixed, MathError }
 
@@ -29,7 +29,7 @@ pub fn decimal(n: Integer, decimals: Size) -> Outcome {
   nearest(n.shl(64), Integer.from_int(10).pow(decimals))
 }
 
-// The models of log2 and exp2 give this many bits below the last place of a Fixed.
+// The models of log2, exp2 and angles give this many bits below the last place of a Fixed.
 const extra_bits = 32
 
 // They work to this many places, so that what they lose on the way doesn't reach those bits.
@@ -78,6 +78,45 @@ pub fn exp2_error(x: Fixed, answer: Fixed) -> Int {
   // Any shift past the top bit leaves 0, so a longer one needn't be made.
   shift = min(places - 64 - extra_bits - (x.units >> 64), places + 1)
   thousandths_apart(answer, power.shr(Int(shift)).to_integer())
+}
+
+// A vector whose parts count units of 2^-places.
+type Vector { x: Integer, y: Integer }
+
+// Multiplies the two as complex numbers, which adds their angles.
+fn Vector.times(self, other: Vector) -> Vector {
+  Vector {
+    x: @x.mul(other.x).sub(@y.mul(other.y)).shr(places),
+    y: @x.mul(other.y).add(@y.mul(other.x)).shr(places),
+  }
+}
+
+// Entry k is the point on the unit circle at 2^-(k + 1) turns, from the formulas for half an angle.
+const halved_turns: List<Vector> = repeated_halves()
+
+fn repeated_halves() -> List<Vector> {
+  radius = Integer.from_int(1).shl(places)
+  var points = List<Vector>(), point = Vector { x: radius.neg(), y: Integer.from_int(0) }
+  for _ in 0..64 + extra_bits {
+    points.push(point)
+    point = Vector {
+      x: radius.add(point.x).magnitude.shl(places - 1).sqrt().to_integer(),
+      y: radius.sub(point.x).magnitude.shl(places - 1).sqrt().to_integer(),
+    }
+  }
+
+  points
+}
+
+// Returns how far the worse answer is from the truth, in thousandths of a unit, rounded up.
+pub fn circle_error(angle: Fixed, cosine: Fixed, sine: Fixed) -> Int {
+  var point = Vector { x: Integer.from_int(1).shl(places), y: Integer.from_int(0) }
+  for k in 0..64 {
+    if ((angle.units >> (63 - k)) & 1) == 1 { point = point.times(halved_turns[k]) }
+  }
+
+  shift = places - 64 - extra_bits
+  max(thousandths_apart(cosine, point.x.shr(shift)), thousandths_apart(sine, point.y.shr(shift)))
 }
 
 fn thousandths_apart(answer: Fixed, exact: Integer) -> Int {

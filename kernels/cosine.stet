@@ -1,0 +1,75 @@
+// The cosine of a fraction of a turn. The sine is the same function, a quarter turn later.
+//
+// Every angle is folded into the first quarter turn, which makes the symmetries exact. There it's a
+// whole number of steps, a, and a part of one, t. Then cos(a + t) is
+// cos a - cos a * versine t - sin a * sin t, where the versine is 1 - cos. A table gives the
+// functions of a, and polynomials give those of t.
+//
+// Beside the peak, neighboring cosines differ by far less than the rounding errors, so accuracy
+// alone wouldn't keep them in order. That's why angles are measured from the peak. Within a step,
+// the result is a constant less two terms, and neither of those ever shrinks as t grows.
+
+import big { Nat }
+import u128 { U128 }
+import ./cubic { Cubic }
+import ./series
+
+pub const quarter_turn: u64 = 1 << 62
+
+// Entry i is the cosine of i / 1024 of a turn, in units of 2^-127. Entry 256 - i is its sine.
+const cosines: [U128; 257] = cosine_table()
+
+// The odd and the even terms of the series for 1 / 512 of a turn, in units of 2^-70 and 2^-77.
+const sine_terms: Cubic = series_terms(1, 70)
+const versine_terms: Cubic = series_terms(2, 77)
+
+// Returns the cosine of fraction * 2^-64 turns, in units of 2^-64.
+pub inline fn of(fraction: u64) -> i128 {
+  from_peak = min(fraction, 0 -% fraction)
+  size = in_first_quarter(min(from_peak, 2 * quarter_turn - from_peak))
+
+  // This negates with a mask and not a branch, since signs are hard to predict.
+  mask = -i128(from_peak > quarter_turn)
+  (size ^ mask) - mask
+}
+
+inline fn in_first_quarter(angle: u64) -> i128 {
+  require angle <= quarter_turn
+
+  step = Int(angle >> 54)
+  (cosine, sine) = (cosines[step], cosines[256 - step])
+
+  // The part of a step is t * 2^-73 turns.
+  t = (angle % (1 << 54)) << 9
+  t_squared = t.mul_high(t)
+  versine_t = t_squared.mul_high(versine_terms.at(t_squared))
+  sine_t = t.mul_high(sine_terms.at(t_squared))
+
+  // The fall is in the table's units, and the last shift rounds to nearest.
+  fall = u128.mul_wide(cosine.high, versine_t)
+    .shr(13)
+    .wrapping_add(u128.mul_wide(sine.high, sine_t).shr(6))
+  cosine.wrapping_add(U128 { low: 1 << 62 }).wrapping_sub(fall).shr(63).wrap_to_i128()
+}
+
+fn cosine_table() -> [U128; 257] {
+  step = series.tau().shr(10)
+  var entries = [u128.zero; 257]
+  for i in 0..256 {
+    entries[i] = series.rounded(series.cosine(step.mul(Nat.from_u64(u64(i)))), 127)
+  }
+
+  entries
+}
+
+fn series_terms(first: Size, places: Size) -> Cubic {
+  require first <= 2, places < series.precision
+
+  terms = series.exponential_terms(series.tau().shr(9))
+  Cubic {
+    a: series.rounded_word(terms[first], places),
+    b: series.rounded_word(terms[first + 2], places),
+    c: series.rounded_word(terms[first + 4], places),
+    d: series.rounded_word(terms[first + 6], places),
+  }
+}
