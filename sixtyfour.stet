@@ -8,6 +8,7 @@ pub module
 part proofs/sixtyfour
 
 import u128 { U128 }
+import ./kernels/arctangent
 import ./kernels/cosine { quarter_turn }
 import ./kernels/digits { are_digits }
 import ./kernels/exponential
@@ -302,6 +303,17 @@ pub fn Fixed.sin(self) -> Fixed { Fixed { units: cosine.of(u64.wrap(@units) -% q
 
 // Returns the cosine of this many turns, to within one unit.
 pub fn Fixed.cos(self) -> Fixed { Fixed { units: cosine.of(u64.wrap(@units)) } }
+
+// Returns the angle at which (x, y) points, from -0.5 to 0.5 turns, to within one unit. Vectors
+// that point exactly the same way get the same bits.
+pub fn heading(x: Fixed, y: Fixed) -> Fixed fails MathError {
+  if x == zero and y == zero { fail :out_of_domain }
+
+  // Mirroring one quadrant's answer into the others makes the symmetries exact.
+  acute = arctangent.of(x.magnitude(), y.magnitude())
+  from_x_axis = if x.units < 0 { 2 * quarter_turn - acute } else { acute }
+  Fixed.from_bits(negated_if(y.units < 0, U128 { low: from_x_axis }))
+}
 
 // A text cut into a sign, what comes before its first point, and what comes after that.
 spec data Written { is_negative: Bool, whole: List<u8>, fraction: List<u8> }

@@ -35,6 +35,14 @@ pub inline fn nearest(n: U128, d: U128) -> U128? {
   answer
 }
 
+// Returns n * 2^64 / d rounded down, for an n that's less than d.
+pub inline fn fraction(n: U128, d: U128) -> u64 {
+  require n.less(d)
+
+  shift = d.leading_zeros()
+  divide_step(n.shl(shift), 0, d.shl(shift)).0
+}
+
 // The bits that a left shift pushes out of a word.
 spec fn overflow(word: u64, shift: Int) -> Int {
   require 0 <= shift < 64

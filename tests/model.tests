@@ -119,6 +119,22 @@ pub fn circle_error(angle: Fixed, cosine: Fixed, sine: Fixed) -> Int {
   max(thousandths_apart(cosine, point.x.shr(shift)), thousandths_apart(sine, point.y.shr(shift)))
 }
 
+// Returns how far `answer` is from the true heading, in thousandths of a unit, rounded up.
+pub fn heading_error(x: Fixed, y: Fixed, answer: Fixed) -> Int {
+  require x.units != 0 or y.units != 0
+
+  // Each halved turn is taken off the angle, unless that would bring the vector below the x axis.
+  var vector = Vector { x: units(x).shl(places), y: units(y).abs().shl(places) }
+  var angle = Integer.from_int(0)
+  for turn in halved_turns[1..] {
+    turned_back = vector.times(Vector { x: turn.x, y: turn.y.neg() })
+    angle = angle.shl(1).add_int(Int(not turned_back.y.negative))
+    if not turned_back.y.negative { vector = turned_back }
+  }
+
+  thousandths_apart(answer, if y.units < 0 { angle.neg() } else { angle })
+}
+
 fn thousandths_apart(answer: Fixed, exact: Integer) -> Int {
   gap = units(answer).shl(extra_bits).sub(exact).abs()
   gap.mul_int(1000).shr(extra_bits).add_int(1).to_int() else panic("the answer is wildly wrong")

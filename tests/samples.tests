@@ -46,3 +46,26 @@ pub fn any_positive(edit rng: Rng) -> Fixed {
     if x.units > 0 { return x }
   }
 }
+
+// Returns a vector that isn't zero. Half of these have parts of about the same size, since the
+// others nearly always lie along an axis.
+pub fn any_vector(edit rng: Rng) -> (Fixed, Fixed) {
+  loop {
+    var x = any_number(edit rng), y = any_number(edit rng)
+    if rng.below(2) == 0 {
+      shift = rng.below(128)
+      x = any_shortened(edit rng, shift)
+      y = any_shortened(edit rng, shift)
+    }
+
+    if x.units != 0 or y.units != 0 { return (x, y) }
+  }
+}
+
+fn any_shortened(edit rng: Rng, shift: Int) -> Fixed {
+  require 0 <= shift < 128
+
+  high = any_word(edit rng)
+  low = any_word(edit rng)
+  Fixed.from_units(U128 { high, low }.wrap_to_i128() >> shift)
+}

@@ -1,0 +1,58 @@
+// The angle of a vector that has no negative part.
+//
+// Mirroring in the diagonal brings its slope below 1. Only that slope is used, rounded down to a
+// word, so the vector's length can't change the answer. A table gives the angle of the slope's
+// first 8 bits. Turning the vector back by that angle leaves a slope below 1 / 256, and a
+// polynomial gives the angle of that.
+
+import u128 { U128 }
+import ./cosine { quarter_turn }
+import ./cubic { Cubic }
+import ./quotient
+import ./series
+
+// Entry i is the angle of the vector (256, i), in units of 2^-67 turns.
+const step_angles: [u64; 256] = angle_table()
+
+// These are 1 / (2 pi * k * 256^k) for k = 1, 3, 5 and 7, in units of 2^-74.
+const terms: Cubic = Cubic { a: term(1), b: term(3), c: term(5), d: term(7) }
+
+// Returns the angle of (x, y), in units of 2^-64 turns.
+pub inline fn of(x: U128, y: U128) -> u64 {
+  require x != u128.zero or y != u128.zero
+
+  if x == y { return quarter_turn / 2 }
+  is_steep = x.less(y)
+  (run, rise) = if is_steep { (y, x) } else { (x, y) }
+  angle = of_slope(quotient.fraction(rise, run))
+  if is_steep { quarter_turn - angle } else { angle }
+}
+
+// Returns the angle of the vector (2^64, slope).
+inline fn of_slope(slope: u64) -> u64 {
+  step = slope >> 56
+
+  // Turning back by the step's angle gives (run * 2^9, rise), whose slope is rest * 2^-72.
+  run = (1 << 63) + slope.mul_high(step << 55)
+  rise = slope <<% 8
+  (rest, _) = (rise >> 1).div_wide(0, run)
+
+  // The sum is in units of 2^-74, and the last shift rounds to nearest.
+  sum = (i128(step_angles[step]) << 7) + rest.mul_high(terms.at(rest.mul_high(rest)))
+  u64((sum + (1 << 9)) >> 10)
+}
+
+fn angle_table() -> [u64; 256] {
+  tau = series.tau()
+  var entries = [u64(0); 256]
+  for i in 0..256 {
+    entries[i] = series.rounded_word(series.divide(series.arctangent(u64(i), 256), tau), 67)
+  }
+
+  entries
+}
+
+fn term(k: Size) -> u64 {
+  turns_per_radian = series.divide(series.one(), series.tau())
+  series.rounded_word(series.divide_by(turns_per_radian, u64(k)).shr(8 * k), 74)
+}
