@@ -12,6 +12,7 @@ import ./kernels/arctangent
 import ./kernels/cosine { quarter_turn }
 import ./kernels/digits { are_digits }
 import ./kernels/exponential
+import ./kernels/hypotenuse
 import ./kernels/logarithm
 import ./kernels/powers { Ratio, is_at_least_exp2, is_at_most_exp2, ratio }
 import ./kernels/quotient
@@ -313,6 +314,13 @@ pub fn heading(x: Fixed, y: Fixed) -> Fixed fails MathError {
   acute = arctangent.of(x.magnitude(), y.magnitude())
   from_x_axis = if x.units < 0 { 2 * quarter_turn - acute } else { acute }
   Fixed.from_bits(negated_if(y.units < 0, U128 { low: from_x_axis }))
+}
+
+// Returns the length of (x, y) or of (x, y, z). That's the largest number whose exact square
+// doesn't exceed the exact sum of their squares.
+pub fn length(x: Fixed, y: Fixed, z: Fixed = zero) -> Fixed fails MathError {
+  magnitude = hypotenuse.floor(x.magnitude(), y.magnitude(), z.magnitude()) else fail :overflow
+  with_sign(false, magnitude) else fail :overflow
 }
 
 // A text cut into a sign, what comes before its first point, and what comes after that.

@@ -24,6 +24,14 @@ pub fn sqrt(x: Fixed) -> Outcome {
   :number(Fixed.from_units(root.to_i128() else panic("a root is below 2^96")))
 }
 
+pub fn length(parts: [Fixed]) -> Outcome {
+  var sum = Integer.from_int(0)
+  for part in parts { sum = sum.add(units(part).pow(2)) }
+  :number(
+    Fixed.from_units(sum.magnitude.sqrt().to_integer().to_i128() else return :failure(:overflow))
+  )
+}
+
 // Returns the number nearest to n / 10^decimals.
 pub fn decimal(n: Integer, decimals: Size) -> Outcome {
   nearest(n.shl(64), Integer.from_int(10).pow(decimals))
