@@ -15,6 +15,7 @@ import ./kernels/exponential
 import ./kernels/hypotenuse
 import ./kernels/logarithm
 import ./kernels/powers { Ratio, is_at_least_exp2, is_at_most_exp2, ratio }
+import ./kernels/products
 import ./kernels/quotient
 import ./kernels/root
 import ./kernels/rounding { is_nearest }
@@ -321,6 +322,15 @@ pub fn heading(x: Fixed, y: Fixed) -> Fixed fails MathError {
 pub fn length(x: Fixed, y: Fixed, z: Fixed = zero) -> Fixed fails MathError {
   magnitude = hypotenuse.floor(x.magnitude(), y.magnitude(), z.magnitude()) else fail :overflow
   with_sign(false, magnitude) else fail :overflow
+}
+
+// Returns (x, y) turned about the origin by this many turns. Each part is worked out exactly from
+// the angle's `cos` and `sin`, and is then rounded as a product is.
+pub fn rotate(x: Fixed, y: Fixed, angle: Fixed) -> (Fixed, Fixed) fails MathError {
+  (c, s) = (angle.cos().units, angle.sin().units)
+  new_x = products.nearest_sum(x.units, c, y.units, -s) else fail :overflow
+  new_y = products.nearest_sum(x.units, s, y.units, c) else fail :overflow
+  (Fixed { units: new_x }, Fixed { units: new_y })
 }
 
 // A text cut into a sign, what comes before its first point, and what comes after that.

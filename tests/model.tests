@@ -32,6 +32,14 @@ pub fn length(parts: [Fixed]) -> Outcome {
   )
 }
 
+// Returns the two parts of (x, y), rotated by the angle that has this cosine and this sine.
+pub fn rotate(x: Fixed, y: Fixed, cosine: Fixed, sine: Fixed) -> (Outcome, Outcome) {
+  (c, s, scale) = (units(cosine), units(sine), Integer.from_int(1).shl(64))
+  new_x = units(x).mul(c).sub(units(y).mul(s))
+  new_y = units(x).mul(s).add(units(y).mul(c))
+  (nearest(new_x, scale), nearest(new_y, scale))
+}
+
 // Returns the number nearest to n / 10^decimals.
 pub fn decimal(n: Integer, decimals: Size) -> Outcome {
   nearest(n.shl(64), Integer.from_int(10).pow(decimals))

@@ -1,0 +1,34 @@
+// The sum of two products of signed 64.64 numbers, worked out exactly and rounded once.
+import u128
+
+// A product in units of 2^-128. Only its whole part is signed.
+type Product { whole: i128, fraction: u64, tail: u64 }
+
+// Returns (a * b + c * d) / 2^64 rounded to nearest, with ties to even, or none if that doesn't
+// fit.
+pub inline fn nearest_sum(a: i128, b: i128, c: i128, d: i128) -> i128? {
+  (first, second) = (product(a, b), product(c, d))
+
+  // Adding half a unit to the tails rounds to nearest, with ties up.
+  tails = i128(first.tail) + second.tail + (1 << 63)
+  fractions = i128(first.fraction) + second.fraction + (tails >> 64)
+  whole = try Int.of(first.whole + second.whole + (fractions >> 64))
+
+  var fraction = u64.wrap(fractions)
+  if u64.wrap(tails) == 0 { fraction &= ~1 }  // It was a tie, so an odd answer goes back down.
+  (i128(whole) << 64) + fraction
+}
+
+// This is long multiplication on two words, which needs no branch on the signs.
+inline fn product(a: i128, b: i128) -> Product {
+  (a_high, a_low) = (Int(a >> 64), u64.wrap(a))
+  (b_high, b_low) = (Int(b >> 64), u64.wrap(b))
+  lowest = u128.mul_wide(a_low, b_low)
+  first_cross = i128(a_high) * b_low + lowest.high
+  second_cross = i128(b_high) * a_low + u64.wrap(first_cross)
+  Product {
+    whole: i128(a_high) * b_high + (first_cross >> 64) + (second_cross >> 64),
+    fraction: u64.wrap(second_cross),
+    tail: lowest.low,
+  }
+}
