@@ -1,8 +1,8 @@
-// log2 and exp2 may each return either neighbor of the true value, so a change to them could pass
-// every other test and still split two peers that run different builds. These checksums pin the
-// bits. Changing one is a breaking change for users.
+// log2, exp2, sin, cos and heading may each return either neighbor of the true value, so a change
+// to them could pass every other test and still split two peers that run different builds. These
+// checksums pin the bits. Changing one is a breaking change for users.
 import random
-import sixtyfour { Fixed, MathError }
+import sixtyfour { Fixed, MathError, heading, length, one, rotate }
 import u128 { U128 }
 import ./samples
 
@@ -88,4 +88,27 @@ test "every machine gets the same sums, and prints and reads the same decimals" 
   expect sums == 0xde6e_5837_59aa_a37c
   expect printed == 0x380c_0363_9852_a6ed
   expect parsed == 0x4290_d63f_045f_3423
+}
+
+// The checksums from here on were worked out with Python's integers.
+test "sines, cosines and headings keep their bits in every table step" {
+  expect sweep_checksum(fraction => number(0, fraction).sin()) == 0x91e7_2e53_505f_513a
+  expect sweep_checksum(fraction => number(0, fraction).cos()) == 0xcdb7_374d_9241_76ac
+  expect sweep_checksum(fraction => heading(one, number(0, fraction))) == 0x32f1_1b87_d677_4fef
+}
+
+test "every machine gets the same headings, lengths and rotations" {
+  var headings: u64 = 0, lengths: u64 = 0, rotations: u64 = 0
+  for i in 1..5000 {
+    (x, y, z) = (spread(i), spread(i + 128), spread(i + 1))
+    if x.units != 0 or y.units != 0 { headings = mixed(headings, heading(x, y).bits()) }
+    lengths = mixed(lengths, length(x, y).bits() catch :overflow { u128.zero })
+    lengths = mixed(lengths, length(x, y, z).bits() catch :overflow { u128.zero })
+    (new_x, new_y) = rotate(x, y, z) catch :overflow { continue }
+    rotations = mixed(mixed(rotations, new_x.bits()), new_y.bits())
+  }
+
+  expect headings == 0xc49d_69fc_f4a2_2ced
+  expect lengths == 0xa103_6036_b3d9_acfb
+  expect rotations == 0xad33_f983_dc47_75b3
 }
