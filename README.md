@@ -54,11 +54,42 @@ when `b` is larger than `a`.
 number, and JSON holds that as a string. Most decimals, such as 0.1, are rounded in binary, so a
 ledger should count whole cents where its sums have to be exact.
 
+## Angles and vectors
+An angle is a `Fixed` that counts *turns*, from the positive x axis toward the positive y axis, so
+0.25 is a right angle. Every number is a valid angle. To convert radians, divide by the constant
+`tau`, which is the number nearest to 2π.
+
+```stet
+import local/sixtyfour { Fixed, heading, length, rotate }
+
+fn main() {
+  (x, y) = (Fixed.from_int(3), Fixed.from_int(4))
+  Console.print("{length(x, y)} at {heading(x, y)}")  // 5 at 0.1475836176504332742
+
+  (new_x, new_y) = rotate(x, y, Fixed.parse("0.25"))
+  Console.print("{new_x}, {new_y}")  // -4, 3
+}
+```
+
+| Call | Result | Fails with | Time |
+|-|-|-|-:|
+| `a.sin()`, `a.cos()` | Less than one unit off, so exact at 0, 1 and -1 | Nothing | 14 ns |
+| `heading(x, y)` | The vector's angle, from -0.5 to 0.5. It's less than one unit off, so exact on the axes and diagonals | `:out_of_domain` at (0, 0) | 30 ns |
+| `length(x, y)`, `length(x, y, z)` | The largest number whose exact square doesn't exceed the exact sum of the squares | `:overflow` | 70 ns |
+| `rotate(x, y, a)` | (xc - ys, xs + yc), where c is `a.cos()` and s is `a.sin()`. Each part is rounded once, as `mul` rounds | `:overflow` | 58 ns |
+
+The sine never goes down as the angle rises from -0.25 to 0.25. Vectors that point exactly the same
+way have the same heading. Along the negative x axis that's 0.5, and just below it can round to -0.5.
+
+Mirroring a scene, or turning it by a quarter turn, does just that to every answer, to the bit. So
+neither side of a mirrored map has an edge. Headings may differ by a whole turn, and `min_value` has
+no mirror image, so where `rotate` gives that, the mirrored call overflows.
+
 ## What's proved
 These hold for every input. The claims are in sixtyfour.stet, and take Stet's standard library as
 given.
 
-- No call in the two tables can panic. None but printing allocates or frees memory.
+- No call in the first two tables can panic. None but printing allocates or frees memory.
 - `add`, `sub`, `neg` and `abs` are exact, and `mul` and `div` give the nearest number, with ties to
   even. Each reports overflow when its rounded answer doesn't fit, and only then.
 - `div` reports division by zero when the divisor is zero, and only then.
@@ -88,6 +119,7 @@ Stet's claims have no real numbers, so kernels/powers.stet says what a true powe
   optimizing, as Wasm, and even as JavaScript. The only processor that has been tried is x86-64.
 - The rest of how a number prints: that it has no `+` or padding in front, that it's the closest of
   the shortest decimals, and that JSON holds it as a string.
+- All that's said above of angles and vectors.
 
 The tests also compare the arithmetic with plain versions on big integers, on ties, edge values and
 random inputs. Those for `log2` and `exp2` use other algorithms, so they'd show a mistake in what

@@ -1,6 +1,6 @@
 // Times each operation on random inputs of mixed signs and sizes.
 import random { Rng }
-import sixtyfour { Fixed }
+import sixtyfour { Fixed, heading, length, rotate }
 import u128 { U128 }
 import extra/timing
 
@@ -27,6 +27,9 @@ fn main() {
     exponents.push(any_number(edit rng, 5))
   }
 
+  var triples = List<(Fixed, Fixed, Fixed)>()
+  for (x, y) in pairs { triples.push((x, y, any_number(edit rng, 5))) }
+
   report = timing.run((edit bench) => {
     bench.time("add", timing.inputs(pairs), ((a, b)) => a.add(b))
     bench.time("mul", timing.inputs(pairs), ((a, b)) => a.mul(b))
@@ -34,6 +37,12 @@ fn main() {
     bench.time("sqrt", timing.inputs(positives), x => x.sqrt())
     bench.time("log2", timing.inputs(positives), x => x.log2())
     bench.time("exp2", timing.inputs(exponents), x => x.exp2())
+    bench.time("sin", timing.inputs(exponents), x => x.sin())
+    bench.time("cos", timing.inputs(exponents), x => x.cos())
+    bench.time("heading", timing.inputs(pairs), ((x, y)) => heading(x, y))
+    bench.time("length of 2", timing.inputs(pairs), ((x, y)) => length(x, y))
+    bench.time("length of 3", timing.inputs(triples), ((x, y, z)) => length(x, y, z))
+    bench.time("rotate", timing.inputs(triples), ((x, y, angle)) => rotate(x, y, angle))
   })
 
   Console.print(report.text())
