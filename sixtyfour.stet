@@ -18,7 +18,7 @@ import ./kernels/powers { Ratio, is_at_least_exp2, is_at_most_exp2, ratio }
 import ./kernels/products
 import ./kernels/quotient
 import ./kernels/root
-import ./kernels/rounding { is_nearest }
+import ./kernels/rounding { is_nearest, nearest_fits }
 
 // A signed number from -2^63 to just below 2^63, counted in units of 2^-64. The count is an i128
 // and not a U128 so that `<` puts the negative numbers first.
@@ -65,10 +65,6 @@ pub proof fn numbers_compare_by_value(a: Fixed, b: Fixed) {
 
 // Whether a Fixed can hold this many units.
 spec fn fits(units: Int) -> Bool { -(1 << 127) <= units < 1 << 127 }
-
-// Whether n / d rounds to a count of units that fits, for a positive d. The least count is even
-// and the greatest is odd, so a tie rounds inward at the bottom and outward at the top.
-spec fn nearest_fits(n: Int, d: Int) -> Bool { -(1 << 128) * d - d <= 2 * n < (1 << 128) * d - d }
 
 // The number as a fraction.
 spec fn Fixed.exact(self) -> Ratio { ratio(@units, 1 << 64) }
@@ -301,10 +297,57 @@ pub proof fn exp2_of_a_whole_number_is_exact(n: Int) {
 }
 
 // Returns the sine of this many turns, to within one unit. It never decreases from -0.25 to 0.25.
-pub fn Fixed.sin(self) -> Fixed { Fixed { units: cosine.of(u64.wrap(@units) -% quarter_turn) } }
+pub fn Fixed.sin(self) -> Fixed {
+  claim never allocates
+  claim never frees
+  claim never panics
+  claim result.units == cosine.recipe(@units - (1 << 62))
+  claim -one.units <= result.units <= one.units
+
+  Fixed { units: cosine.of(u64.wrap(@units) -% quarter_turn) }
+}
 
 // Returns the cosine of this many turns, to within one unit.
-pub fn Fixed.cos(self) -> Fixed { Fixed { units: cosine.of(u64.wrap(@units)) } }
+pub fn Fixed.cos(self) -> Fixed {
+  claim never allocates
+  claim never frees
+  claim never panics
+  claim result.units == cosine.recipe(@units)
+  claim -one.units <= result.units <= one.units
+
+  Fixed { units: cosine.of(u64.wrap(@units)) }
+}
+
+pub proof fn sine_never_decreases(a: Fixed, b: Fixed) {
+  require -(1 << 62) <= a.units <= b.units <= 1 << 62
+  claim a.sin() <= b.sin()
+
+  cosine.recipe_rises_to_peak(a.units - (1 << 62), b.units - (1 << 62))
+}
+
+// Whether two counts of units are the same angle, give or take whole turns.
+spec fn is_same_angle(a: Int, b: Int) -> Bool { (a - b).floor_mod(1 << 64) == 0 }
+
+pub proof fn whole_turns_change_nothing(a: Fixed, b: Fixed) {
+  require is_same_angle(a.units, b.units)
+  claim a.sin() == b.sin() and a.cos() == b.cos()
+}
+
+pub proof fn sine_and_cosine_mirror(angle: Fixed, mirrored: Fixed) {
+  require is_same_angle(mirrored.units, -angle.units)
+  claim mirrored.sin().units == -angle.sin().units and mirrored.cos() == angle.cos()
+
+  cosine.recipe_is_symmetric(angle.units)
+  cosine.recipe_is_symmetric(angle.units - (1 << 62))
+  cosine.recipe_is_symmetric(angle.units + (1 << 62))
+}
+
+pub proof fn sine_and_cosine_turn(angle: Fixed, turned: Fixed) {
+  require is_same_angle(turned.units, angle.units + (1 << 62))
+  claim turned.sin() == angle.cos() and turned.cos().units == -angle.sin().units
+
+  cosine.recipe_is_symmetric(angle.units - (1 << 62))
+}
 
 // Returns the angle at which (x, y) points, from -0.5 to 0.5 turns, to within one unit. Vectors
 // that point exactly the same way get the same bits.
@@ -320,13 +363,47 @@ pub fn heading(x: Fixed, y: Fixed) -> Fixed fails MathError {
 // Returns the length of (x, y) or of (x, y, z). That's the largest number whose exact square
 // doesn't exceed the exact sum of their squares.
 pub fn length(x: Fixed, y: Fixed, z: Fixed = zero) -> Fixed fails MathError {
+  spec sum = x.units * x.units + y.units * y.units + z.units * z.units
+
+  claim never allocates
+  claim never frees
+  claim never panics
+  claim if sum < 1 << 254 { succeeds } else { fails :overflow }
+  claim if succeeds {
+    result.units >= 0
+      and result.units * result.units <= sum < (result.units + 1) * (result.units + 1)
+  }
+
   magnitude = hypotenuse.floor(x.magnitude(), y.magnitude(), z.magnitude()) else fail :overflow
   with_sign(false, magnitude) else fail :overflow
+}
+
+// Swapping, cycling and negating the parts reach every order and every choice of signs.
+pub proof fn length_ignores_order_and_signs(x: Fixed, y: Fixed, z: Fixed) {
+  claim if length(x, y, z) returns answer {
+    length(y, x, z) == answer and length(y, z, x) == answer
+  }
+
+  claim if length(x, y, z) returns answer and x != min_value { length(x.neg(), y, z) == answer }
 }
 
 // Returns (x, y) turned about the origin by this many turns. Each part is worked out exactly from
 // the angle's `cos` and `sin`, and is then rounded as a product is.
 pub fn rotate(x: Fixed, y: Fixed, angle: Fixed) -> (Fixed, Fixed) fails MathError {
+  spec exact_x = x.units * angle.cos().units - y.units * angle.sin().units
+  spec exact_y = x.units * angle.sin().units + y.units * angle.cos().units
+
+  claim never allocates
+  claim never frees
+  claim never panics
+  claim if nearest_fits(exact_x, 1 << 64) and nearest_fits(exact_y, 1 << 64) {
+    succeeds
+      and is_nearest(result.0.units, exact_x, 1 << 64)
+      and is_nearest(result.1.units, exact_y, 1 << 64)
+  } else {
+    fails :overflow
+  }
+
   (c, s) = (angle.cos().units, angle.sin().units)
   new_x = products.nearest_sum(x.units, c, y.units, -s) else fail :overflow
   new_y = products.nearest_sum(x.units, s, y.units, c) else fail :overflow

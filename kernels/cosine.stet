@@ -9,9 +9,11 @@
 // alone wouldn't keep them in order. That's why angles are measured from the peak. Within a step,
 // the result is a constant less two terms, and neither of those ever shrinks as t grows.
 
+part proofs/cosine
+
 import big { Nat }
 import u128 { U128 }
-import ./cubic { Cubic }
+import ./cubic { Cubic, recipe_fits, recipe_moves_slowly }
 import ./series
 
 pub const quarter_turn: u64 = 1 << 62
@@ -23,18 +25,56 @@ const cosines: [U128; 257] = cosine_table()
 const sine_terms: Cubic = series_terms(1, 70)
 const versine_terms: Cubic = series_terms(2, 77)
 
+// The recipe for the cosine's exact bits, in plain integers. Peers rely on those bits, so the code
+// may be tuned in any way that keeps to this, but a change to a recipe is a breaking change.
+pub spec fn recipe(units: Int) -> Int {
+  fraction = units.floor_mod(1 << 64)
+  from_peak = min(fraction, (1 << 64) - fraction)
+  if from_peak <= 1 << 62 {
+    quarter_recipe(from_peak)
+  } else {
+    -quarter_recipe((1 << 63) - from_peak)
+  }
+}
+
+spec fn quarter_recipe(angle: Int) -> Int {
+  opaque
+
+  require 0 <= angle <= 1 << 62
+
+  (long_recipe(angle / (1 << 54), angle % (1 << 54) * 512) + (1 << 62)) / (1 << 63)
+}
+
+spec fn long_recipe(step: Int, t: Int) -> Int {
+  require 0 <= step <= 256
+
+  cosines[step].value()
+    - cosines[step].high * versine_recipe(t) / (1 << 13)
+    - cosines[256 - step].high * sine_recipe(t) / (1 << 6)
+}
+
+spec fn versine_recipe(t: Int) -> Int {
+  t_squared = t * t / (1 << 64)
+  t_squared * versine_terms.recipe(t_squared) / (1 << 64)
+}
+
+spec fn sine_recipe(t: Int) -> Int { t * sine_terms.recipe(t * t / (1 << 64)) / (1 << 64) }
+
 // Returns the cosine of fraction * 2^-64 turns, in units of 2^-64.
 pub inline fn of(fraction: u64) -> i128 {
+  claim never panics
+  claim result == recipe(fraction) and -(1 << 64) <= result <= 1 << 64
+
   from_peak = min(fraction, 0 -% fraction)
   size = in_first_quarter(min(from_peak, 2 * quarter_turn - from_peak))
-
-  // This negates with a mask and not a branch, since signs are hard to predict.
-  mask = -i128(from_peak > quarter_turn)
-  (size ^ mask) - mask
+  prove from_peak == min(fraction, (1 << 64) - fraction)
+  if from_peak > quarter_turn { -size } else { size }
 }
 
 inline fn in_first_quarter(angle: u64) -> i128 {
   require angle <= quarter_turn
+  claim never panics
+  claim result == quarter_recipe(angle) and 0 <= result <= 1 << 64
 
   step = Int(angle >> 54)
   (cosine, sine) = (cosines[step], cosines[256 - step])
@@ -44,11 +84,17 @@ inline fn in_first_quarter(angle: u64) -> i128 {
   t_squared = t.mul_high(t)
   versine_t = t_squared.mul_high(versine_terms.at(t_squared))
   sine_t = t.mul_high(sine_terms.at(t_squared))
+  proof {
+    long_recipe_fits(angle)
+    prove t == angle % (1 << 54) * 512 and step == angle / (1 << 54)
+    prove versine_t == versine_recipe(t) and sine_t == sine_recipe(t)
+  }
 
   // The fall is in the table's units, and the last shift rounds to nearest.
   fall = u128.mul_wide(cosine.high, versine_t)
     .shr(13)
     .wrapping_add(u128.mul_wide(sine.high, sine_t).shr(6))
+  prove fall.value() == cosine.value() - long_recipe(step, t)
   cosine.wrapping_add(U128 { low: 1 << 62 }).wrapping_sub(fall).shr(63).wrap_to_i128()
 }
 

@@ -1,12 +1,20 @@
 // The sum of two products of signed 64.64 numbers, worked out exactly and rounded once.
 import u128
+import ./rounding { is_nearest, nearest_fits }
 
 // A product in units of 2^-128. Only its whole part is signed.
 type Product { whole: i128, fraction: u64, tail: u64 }
 
+spec fn Product.value(self) -> Int { @whole * (1 << 128) + @fraction * (1 << 64) + @tail }
+
 // Returns (a * b + c * d) / 2^64 rounded to nearest, with ties to even, or none if that doesn't
 // fit.
 pub inline fn nearest_sum(a: i128, b: i128, c: i128, d: i128) -> i128? {
+  proved require -(1 << 64) <= b <= 1 << 64, -(1 << 64) <= d <= 1 << 64
+  claim never panics
+  claim (result is not none) == nearest_fits(a * b + c * d, 1 << 64)
+  claim if result is some(units) { is_nearest(units, a * b + c * d, 1 << 64) }
+
   (first, second) = (product(a, b), product(c, d))
 
   // Adding half a unit to the tails rounds to nearest, with ties up.
@@ -21,6 +29,9 @@ pub inline fn nearest_sum(a: i128, b: i128, c: i128, d: i128) -> i128? {
 
 // This is long multiplication on two words, which needs no branch on the signs.
 inline fn product(a: i128, b: i128) -> Product {
+  claim never panics
+  claim result.value() == a * b
+
   (a_high, a_low) = (Int(a >> 64), u64.wrap(a))
   (b_high, b_low) = (Int(b >> 64), u64.wrap(b))
   lowest = u128.mul_wide(a_low, b_low)

@@ -1,6 +1,7 @@
 // Long division of unsigned 64.64 numbers, a word at a time.
 import u128 { U128 }
-import ./rounding { is_nearest, scaling_keeps_nearest }
+import ./proofs/bounds { leading_zeros_fit }
+import ./rounding { is_nearest, scaling_keeps_floor, scaling_keeps_nearest }
 
 // Returns n * 2^64 / d rounded to nearest, with ties to even, or none if that needs over 128 bits.
 pub inline fn nearest(n: U128, d: U128) -> U128? {
@@ -38,9 +39,20 @@ pub inline fn nearest(n: U128, d: U128) -> U128? {
 // Returns n * 2^64 / d rounded down, for an n that's less than d.
 pub inline fn fraction(n: U128, d: U128) -> u64 {
   require n.less(d)
+  claim result * d.value() <= n.value() * (1 << 64) < (result + 1) * d.value()
 
   shift = d.leading_zeros()
-  divide_step(n.shl(shift), 0, d.shl(shift)).0
+  (top, divisor) = (n.shl(shift), d.shl(shift))
+  proof {
+    leading_zeros_fit(d)
+    mul_monotonic(n.value() + 1, d.value(), u128.pow2(shift))
+    prove top.value() == n.value() * u128.pow2(shift)
+    prove divisor.value() == d.value() * u128.pow2(shift)
+  }
+
+  (quotient, _) = divide_step(top, 0, divisor)
+  proof scaling_keeps_floor(quotient, n.value() * (1 << 64), d.value(), u128.pow2(shift))
+  quotient
 }
 
 // The bits that a left shift pushes out of a word.

@@ -1,0 +1,117 @@
+// Why the cosine never rises in the first half turn. This needs nothing about its accuracy.
+part of cosine
+
+spec fn last_t() -> Int { (1 << 63) - 512 }
+
+// A factor that's large and falls slowly can't outweigh one that's small and rising.
+proof fn product_grows(small: Int, large: Int, next_small: Int, next_large: Int) {
+  require 0 <= small <= next_small <= next_large,
+    large >= 0,
+    large - next_large <= next_small - small
+  claim 0 <= small * large / (1 << 64) <= next_small * next_large / (1 << 64)
+
+  mul_monotonic(large - next_large, next_small - small, small)
+  mul_monotonic(small, next_large, next_small - small)
+}
+
+proof fn square_grows_slowly(s: Int, t: Int) {
+  require 0 <= s <= t <= 1 << 63
+  claim 0 <= s * s / (1 << 64) <= t * t / (1 << 64) <= 1 << 62
+  claim t * t / (1 << 64) - s * s / (1 << 64) <= t - s
+
+  prove 0 <= s * s <= t * t <= 1 << 126
+
+  mul_monotonic(s + t, 1 << 64, t - s)
+}
+
+proof fn terms_grow(s: Int, t: Int) {
+  require 0 <= s <= t <= 1 << 63
+  claim 0 <= versine_recipe(s) <= versine_recipe(t)
+  claim 0 <= sine_recipe(s) <= sine_recipe(t)
+
+  (v, w) = (s * s / (1 << 64), t * t / (1 << 64))
+  square_grows_slowly(s, t)
+  recipe_fits(versine_terms, v)
+  recipe_fits(versine_terms, w)
+  recipe_moves_slowly(versine_terms, v, w)
+  product_grows(v, versine_terms.recipe(v), w, versine_terms.recipe(w))
+  recipe_fits(sine_terms, v)
+  recipe_fits(sine_terms, w)
+  recipe_moves_slowly(sine_terms, v, w)
+  product_grows(s, sine_terms.recipe(v), t, sine_terms.recipe(w))
+}
+
+proof fn falls_within_step(step: Int, s: Int, t: Int) {
+  require 0 <= step <= 256, 0 <= s <= t <= 1 << 63
+  claim long_recipe(step, t) <= long_recipe(step, s) <= cosines[step].value()
+
+  terms_grow(s, t)
+  mul_monotonic(versine_recipe(s), versine_recipe(t), cosines[step].high)
+  mul_monotonic(sine_recipe(s), sine_recipe(t), cosines[256 - step].high)
+}
+
+proof fn falls_between_steps(step: Int) {
+  require 0 <= step < 256
+  claim cosines[step + 1].value() <= long_recipe(step, last_t())
+    and cosines[step].value() <= 1 << 127
+
+  prove every i in 0..256 {
+    cosines[i + 1].value() <= long_recipe(i, last_t()) and cosines[i].value() <= 1 << 127
+  }
+}
+
+proof fn long_recipe_fits(angle: Int) {
+  spec step = angle / (1 << 54)
+  spec t = angle % (1 << 54) * 512
+
+  require 0 <= angle <= 1 << 62
+
+  claim 0 <= long_recipe(step, t) <= cosines[step].value() <= 1 << 127
+
+  falls_within_step(step, t, last_t())
+  if step < 256 { falls_between_steps(step) } else { prove long_recipe(256, 0) == 0 }
+}
+
+proof fn next_is_no_more(angle: Int) {
+  require 0 <= angle < 1 << 62
+  claim quarter_recipe(angle + 1) <= quarter_recipe(angle)
+
+  (step, t) = (angle / (1 << 54), angle % (1 << 54) * 512)
+  long_recipe_fits(angle + 1)
+  if t == last_t() {
+    prove (angle + 1) / (1 << 54) == step + 1
+    falls_between_steps(step)
+  } else {
+    prove (angle + 1) / (1 << 54) == step and (angle + 1) % (1 << 54) * 512 == t + 512
+    falls_within_step(step, t, t + 512)
+  }
+}
+
+proof fn quarter_never_rises(a: Int, b: Int) {
+  require 0 <= a <= b <= 1 << 62
+  decreases b - a
+  claim quarter_recipe(b) <= quarter_recipe(a)
+
+  if a < b {
+    next_is_no_more(a)
+    quarter_never_rises(a + 1, b)
+  }
+}
+
+pub proof fn recipe_rises_to_peak(a: Int, b: Int) {
+  require -(1 << 63) <= a <= b <= 0
+  claim recipe(a) <= recipe(b)
+
+  (from_a, from_b) = (-a, -b)
+  prove quarter_recipe(1 << 62) == 0
+  quarter_never_rises(min(from_b, 1 << 62), min(from_a, 1 << 62))
+  quarter_never_rises(min((1 << 63) - from_a, 1 << 62), min((1 << 63) - from_b, 1 << 62))
+}
+
+// The two halves of the fold agree where they meet, so half a turn always negates a cosine.
+pub proof fn recipe_is_symmetric(units: Int) {
+  claim recipe(-units) == recipe(units)
+  claim recipe(units + (1 << 63)) == -recipe(units)
+
+  prove quarter_recipe(1 << 62) == 0
+}
