@@ -352,12 +352,35 @@ pub proof fn sine_and_cosine_turn(angle: Fixed, turned: Fixed) {
 // Returns the angle at which (x, y) points, from -0.5 to 0.5 turns, to within one unit. Vectors
 // that point exactly the same way get the same bits.
 pub fn heading(x: Fixed, y: Fixed) -> Fixed fails MathError {
+  claim never allocates
+  claim never frees
+  claim never panics
+  claim if x == zero and y == zero { fails :out_of_domain } else { succeeds }
+  claim if succeeds { result.units == arctangent.recipe(x.units, y.units) }
+  claim if succeeds { -(1 << 63) <= result.units <= 1 << 63 }
+
   if x == zero and y == zero { fail :out_of_domain }
 
   // Mirroring one quadrant's answer into the others makes the symmetries exact.
   acute = arctangent.of(x.magnitude(), y.magnitude())
   from_x_axis = if x.units < 0 { 2 * quarter_turn - acute } else { acute }
   Fixed.from_bits(negated_if(y.units < 0, U128 { low: from_x_axis }))
+}
+
+// Two vectors point the same way if their cross product is zero and their dot product is positive.
+pub proof fn heading_ignores_length(x: Fixed, y: Fixed, u: Fixed, v: Fixed) {
+  require x.units * v.units == y.units * u.units, x.units * u.units + y.units * v.units > 0
+  claim heading(x, y) == heading(u, v)
+
+  arctangent.recipe_ignores_length(x.units, y.units, u.units, v.units)
+}
+
+pub proof fn heading_mirrors_and_turns(x: Fixed, y: Fixed, minus_y: Fixed) {
+  require x != zero or y != zero, minus_y.units == -y.units
+  claim is_same_angle(heading(x, minus_y).units, -heading(x, y).units)
+  claim is_same_angle(heading(minus_y, x).units, heading(x, y).units + (1 << 62))
+
+  arctangent.recipe_is_symmetric(x.units, y.units)
 }
 
 // Returns the length of (x, y) or of (x, y, z). That's the largest number whose exact square
@@ -387,19 +410,24 @@ pub proof fn length_ignores_order_and_signs(x: Fixed, y: Fixed, z: Fixed) {
   claim if length(x, y, z) returns answer and x != min_value { length(x.neg(), y, z) == answer }
 }
 
+// The parts of a rotated vector before they're rounded, in units of 2^-128.
+spec fn exact_rotation(x: Fixed, y: Fixed, angle: Fixed) -> (Int, Int) {
+  (c, s) = (angle.cos().units, angle.sin().units)
+  (x.units * c - y.units * s, x.units * s + y.units * c)
+}
+
 // Returns (x, y) turned about the origin by this many turns. Each part is worked out exactly from
 // the angle's `cos` and `sin`, and is then rounded as a product is.
 pub fn rotate(x: Fixed, y: Fixed, angle: Fixed) -> (Fixed, Fixed) fails MathError {
-  spec exact_x = x.units * angle.cos().units - y.units * angle.sin().units
-  spec exact_y = x.units * angle.sin().units + y.units * angle.cos().units
+  spec exact = exact_rotation(x, y, angle)
 
   claim never allocates
   claim never frees
   claim never panics
-  claim if nearest_fits(exact_x, 1 << 64) and nearest_fits(exact_y, 1 << 64) {
+  claim if nearest_fits(exact.0, 1 << 64) and nearest_fits(exact.1, 1 << 64) {
     succeeds
-      and is_nearest(result.0.units, exact_x, 1 << 64)
-      and is_nearest(result.1.units, exact_y, 1 << 64)
+      and is_nearest(result.0.units, exact.0, 1 << 64)
+      and is_nearest(result.1.units, exact.1, 1 << 64)
   } else {
     fails :overflow
   }
@@ -408,6 +436,42 @@ pub fn rotate(x: Fixed, y: Fixed, angle: Fixed) -> (Fixed, Fixed) fails MathErro
   new_x = products.nearest_sum(x.units, c, y.units, -s) else fail :overflow
   new_y = products.nearest_sum(x.units, s, y.units, c) else fail :overflow
   (Fixed { units: new_x }, Fixed { units: new_y })
+}
+
+// Each of these holds wherever the mirrored or turned answer fits.
+pub proof fn rotation_mirrors(x: Fixed, y: Fixed, angle: Fixed, minus_y: Fixed, mirrored: Fixed) {
+  require minus_y.units == -y.units, is_same_angle(mirrored.units, -angle.units)
+  claim if rotate(x, y, angle) returns answer and answer.1 != min_value {
+    rotate(x, minus_y, mirrored) == (answer.0, answer.1.neg())
+  }
+
+  sine_and_cosine_mirror(angle, mirrored)
+  (before, after) = (exact_rotation(x, y, angle), exact_rotation(x, minus_y, mirrored))
+  prove after.0 == before.0 and after.1 == -before.1
+  if rotate(x, y, angle) returns answer { rounding_mirrors(answer.1.units, before.1) }
+}
+
+pub proof fn rotation_turns_with_vector(x: Fixed, y: Fixed, angle: Fixed, minus_y: Fixed) {
+  require minus_y.units == -y.units
+  claim if rotate(x, y, angle) returns answer and answer.1 != min_value {
+    rotate(minus_y, x, angle) == (answer.1.neg(), answer.0)
+  }
+
+  (before, after) = (exact_rotation(x, y, angle), exact_rotation(minus_y, x, angle))
+  prove after.0 == -before.1 and after.1 == before.0
+  if rotate(x, y, angle) returns answer { rounding_mirrors(answer.1.units, before.1) }
+}
+
+pub proof fn rotation_turns_with_angle(x: Fixed, y: Fixed, angle: Fixed, turned: Fixed) {
+  require is_same_angle(turned.units, angle.units + (1 << 62))
+  claim if rotate(x, y, angle) returns answer and answer.1 != min_value {
+    rotate(x, y, turned) == (answer.1.neg(), answer.0)
+  }
+
+  sine_and_cosine_turn(angle, turned)
+  (before, after) = (exact_rotation(x, y, angle), exact_rotation(x, y, turned))
+  prove after.0 == -before.1 and after.1 == before.0
+  if rotate(x, y, angle) returns answer { rounding_mirrors(answer.1.units, before.1) }
 }
 
 // A text cut into a sign, what comes before its first point, and what comes after that.

@@ -7,6 +7,12 @@ proof fn fits_after_rounding(units: Int, n: Int, d: Int) {
   claim nearest_fits(n, d) == fits(units)
 }
 
+// Ties go to the even number, so rounding favors neither sign.
+proof fn rounding_mirrors(units: Int, n: Int) {
+  require is_nearest(units, n, 1 << 64)
+  claim is_nearest(-units, -n, 1 << 64) and nearest_fits(-n, 1 << 64) == fits(-units)
+}
+
 // The whole part is an even count of units, so only the fraction has to be rounded.
 proof fn parts_round_together(decimal: Written, fraction: i128) {
   spec magnitude = value_of_digits(decimal.whole, 10) * (1 << 64) + fraction
