@@ -1,0 +1,71 @@
+// Says what a true angle is, for the claims about sines, cosines and headings.
+//
+// An angle is seldom a fraction, but its binary digits can be defined with integers alone. The
+// first is 1 if the vector points into the lower half of the plane. Squaring it as a complex number
+// doubles its angle, which brings up the next digit. The integers grow far too large to work out,
+// but a proof never has to. Keep constant vectors out of `points_at`, or the prover will try.
+
+part proofs/turns
+
+import ./proofs/bounds { is_near, square }
+
+pub spec data Vector { x: Int, y: Int }
+
+pub spec fn vector(x: Int, y: Int) -> Vector { Vector { x, y } }
+
+pub spec fn Vector.is_zero(self) -> Bool { @x == 0 and @y == 0 }
+
+pub spec fn Vector.times(self, other: Vector) -> Vector {
+  vector(@x * other.x - @y * other.y, @x * other.y + @y * other.x)
+}
+
+pub spec fn Vector.norm(self) -> Int { @x * @x + @y * @y }
+
+// Whether the angle, taken from 0 to 1, is at least half a turn.
+spec fn Vector.is_past_half(self) -> Bool { @y < 0 or (@y == 0 and @x < 0) }
+
+// That angle in units of 2^-count turns, rounded down.
+spec fn digits(v: Vector, count: Int) -> Int {
+  decreases count
+
+  if count <= 0 { return 0 }
+  (if v.is_past_half() { 1 << (count - 1) } else { 0 }) + digits(v.times(v), count - 1)
+}
+
+// Whether the vector's angle is within `gap` of `angle`, give or take whole turns. All three are in
+// ticks, of which there are 2^256 to a turn, and so 2^192 to a unit.
+pub spec fn Vector.points_at(self, angle: Int, gap: Int) -> Bool {
+  opaque
+
+  not @is_zero() and (digits(self, 256) - angle + gap).floor_mod(1 << 256) <= 2 * gap
+}
+
+// Whether a heading, in units, is within 0.75 of a unit of the true angle of (x, y).
+pub spec fn is_near_heading(heading: Int, x: Int, y: Int) -> Bool {
+  vector(x, y).points_at(heading << 192, (3 << 190) - 1)
+}
+
+// Whether a cosine is within 0.8 of a unit of the true cosine of the angle. Both are in units.
+pub spec fn is_near_cosine(cosine: Int, angle: Int) -> Bool {
+  any point: Vector {
+    is_beside_circle(point, angle)
+      and is_near(point.x, cosine * 100 * hundredth(), 60 * hundredth())
+  }
+}
+
+// Whether the point is within 0.2 of a unit of the place on the unit circle at this angle. It may
+// be 0.05 off the circle, and 1 / 50 of a unit off in angle, which is an arc of under 0.13.
+pub spec fn is_beside_circle(point: Vector, angle: Int) -> Bool {
+  radius = (100 << 64) * hundredth()
+  square(radius - 5 * hundredth()) <= point.norm() <= square(radius + 5 * hundredth())
+    and point.points_at(angle << 192, (1 << 192) / 50)
+}
+
+// Those points are on a grid so fine that a hundredth of a unit is this many of its steps.
+pub spec fn hundredth() -> Int { 1 << 652 }
+
+// The definitions don't put a vector in two places.
+pub proof fn near_headings_are_neighbors(a: Int, b: Int, x: Int, y: Int) {
+  require is_near_heading(a, x, y), is_near_heading(b, x, y)
+  claim (a - b + 1).floor_mod(1 << 64) <= 2
+}
