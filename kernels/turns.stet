@@ -5,9 +5,10 @@
 // doubles its angle, which brings up the next digit. The integers grow far too large to work out,
 // but a proof never has to. Keep constant vectors out of `points_at`, or the prover will try.
 
-part proofs/turns
+part proofs/turns, proofs/small_turns
 
-import ./proofs/bounds { is_near, square }
+import ./proofs/bounds { is_near, square, square_grows }
+import ./proofs/polynomials
 
 pub spec data Vector { x: Int, y: Int }
 

@@ -21,6 +21,29 @@ pub proof fn times_multiplies(p: [Int], factor: Int, t: Int) {
   claim value(times(p, factor), t) == value(p, t) * factor
 }
 
+pub spec fn minus(p: [Int], q: [Int]) -> [Int] { plus(p, times(q, -1)) }
+
+pub proof fn minus_subtracts(p: [Int], q: [Int], t: Int) {
+  claim value(minus(p, q), t) == value(p, t) - value(q, t)
+
+  times_multiplies(q, -1, t)
+  plus_adds(p, times(q, -1), t)
+}
+
+pub spec fn product(p: [Int], q: [Int]) -> [Int] {
+  if p.is_empty() { [] } else { plus(times(q, p[0]), [0] + product(p[1..], q)) }
+}
+
+pub proof fn product_multiplies(p: [Int], q: [Int], t: Int) {
+  claim value(product(p, q), t) == value(p, t) * value(q, t)
+
+  if not p.is_empty() {
+    product_multiplies(p[1..], q, t)
+    times_multiplies(q, p[0], t)
+    plus_adds(times(q, p[0]), [0] + product(p[1..], q), t)
+  }
+}
+
 // p(t + 1).
 pub spec fn shifted(p: [Int]) -> [Int] {
   if p.is_empty() { return [] }
