@@ -19,6 +19,7 @@ import ./kernels/products
 import ./kernels/quotient
 import ./kernels/root
 import ./kernels/rounding { is_nearest, nearest_fits }
+import ./kernels/turns { is_near_cosine }
 
 // A signed number from -2^63 to just below 2^63, counted in units of 2^-64. The count is an i128
 // and not a U128 so that `<` puts the negative numbers first.
@@ -304,6 +305,10 @@ pub fn Fixed.sin(self) -> Fixed {
   claim result.units == cosine.recipe(@units - (1 << 62))
   claim -one.units <= result.units <= one.units
 
+  // It's at most 0.8 of a unit from the true sine, which is the cosine of a quarter turn less.
+  claim is_near_cosine(result.units, @units - (1 << 62))
+
+  proof cosine.recipe_is_near(@units - (1 << 62))
   Fixed { units: cosine.of(u64.wrap(@units) -% quarter_turn) }
 }
 
@@ -315,6 +320,10 @@ pub fn Fixed.cos(self) -> Fixed {
   claim result.units == cosine.recipe(@units)
   claim -one.units <= result.units <= one.units
 
+  // It's at most 0.8 of a unit from the true cosine.
+  claim is_near_cosine(result.units, @units)
+
+  proof cosine.recipe_is_near(@units)
   Fixed { units: cosine.of(u64.wrap(@units)) }
 }
 

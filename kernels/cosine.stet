@@ -9,12 +9,15 @@
 // alone wouldn't keep them in order. That's why angles are measured from the peak. Within a step,
 // the result is a constant less two terms, and neither of those ever shrinks as t grows.
 
-part proofs/cosine
+part proofs/cosine, proofs/cosine_error
 
 import big { Nat }
 import u128 { U128 }
-import ./cubic { Cubic, recipe_fits, recipe_moves_slowly }
+import ./cubic { Cubic }
+import ./proofs/bounds { is_near, product_is_bounded }
+import ./proofs/polynomials
 import ./series
+import ./turns { Curve, Vector, is_beside_circle, is_near_cosine, vector }
 
 pub const quarter_turn: u64 = 1 << 62
 

@@ -3,6 +3,7 @@
 part proofs/cubic
 
 import ./proofs/bounds { is_near, product_is_bounded }
+import ./proofs/polynomials
 
 // Coefficients that are all in one unit. No sum goes below zero, since none exceeds the one before.
 pub data Cubic { a: u64, b: u64, c: u64, d: u64 } where d <= c <= b <= a

@@ -8,7 +8,7 @@
 part proofs/turns, proofs/small_turns
 
 import ./proofs/bounds { is_near, square, square_grows }
-import ./proofs/polynomials
+import ./proofs/polynomials { is_seen_below, minus, plus, product, shifted, value }
 
 pub spec data Vector { x: Int, y: Int }
 
@@ -27,6 +27,8 @@ spec fn Vector.is_past_half(self) -> Bool { @y < 0 or (@y == 0 and @x < 0) }
 
 // That angle in units of 2^-count turns, rounded down.
 spec fn digits(v: Vector, count: Int) -> Int {
+  opaque
+
   decreases count
 
   if count <= 0 { return 0 }
@@ -49,21 +51,20 @@ pub spec fn is_near_heading(heading: Int, x: Int, y: Int) -> Bool {
 // Whether a cosine is within 0.8 of a unit of the true cosine of the angle. Both are in units.
 pub spec fn is_near_cosine(cosine: Int, angle: Int) -> Bool {
   any point: Vector {
-    is_beside_circle(point, angle)
-      and is_near(point.x, cosine * 100 * hundredth(), 60 * hundredth())
+    is_beside_circle(point, angle) and is_near(point.x, cosine * grid(), grid() * 6 / 10)
   }
 }
 
 // Whether the point is within 0.2 of a unit of the place on the unit circle at this angle. It may
-// be 0.05 off the circle, and 1 / 50 of a unit off in angle, which is an arc of under 0.13.
+// be 1 / 16 of a unit off the circle, and 1 / 64 off in angle, which is an arc of under 0.1.
 pub spec fn is_beside_circle(point: Vector, angle: Int) -> Bool {
-  radius = (100 << 64) * hundredth()
-  square(radius - 5 * hundredth()) <= point.norm() <= square(radius + 5 * hundredth())
-    and point.points_at(angle << 192, (1 << 192) / 50)
+  radius = grid() << 64
+  square(radius - grid() / 16) <= point.norm() <= square(radius + grid() / 16)
+    and point.points_at(angle << 192, (1 << 192) / 64)
 }
 
-// Those points are on a grid so fine that a hundredth of a unit is this many of its steps.
-pub spec fn hundredth() -> Int { 1 << 652 }
+// Those points are on a grid that has this many steps to a unit.
+spec fn grid() -> Int { 1 << 652 }
 
 // The definitions don't put a vector in two places.
 pub proof fn near_headings_are_neighbors(a: Int, b: Int, x: Int, y: Int) {

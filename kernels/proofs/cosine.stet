@@ -31,13 +31,13 @@ proof fn terms_grow(s: Int, t: Int) {
 
   (v, w) = (s * s / (1 << 64), t * t / (1 << 64))
   square_grows_slowly(s, t)
-  recipe_fits(versine_terms, v)
-  recipe_fits(versine_terms, w)
-  recipe_moves_slowly(versine_terms, v, w)
+  cubic.recipe_fits(versine_terms, v)
+  cubic.recipe_fits(versine_terms, w)
+  cubic.recipe_moves_slowly(versine_terms, v, w)
   product_grows(v, versine_terms.recipe(v), w, versine_terms.recipe(w))
-  recipe_fits(sine_terms, v)
-  recipe_fits(sine_terms, w)
-  recipe_moves_slowly(sine_terms, v, w)
+  cubic.recipe_fits(sine_terms, v)
+  cubic.recipe_fits(sine_terms, w)
+  cubic.recipe_moves_slowly(sine_terms, v, w)
   product_grows(s, sine_terms.recipe(v), t, sine_terms.recipe(w))
 }
 

@@ -10,12 +10,12 @@ pub spec fn radian() -> Int { sliver() << 160 }
 spec fn sloped(rise: Int) -> Vector { vector(1 << 160, rise) }
 
 proof fn lies_between_seen(low: Vector, v: Vector, high: Vector, angle: Int) {
-  require low.is_seen_at(angle, 1, 256), high.is_seen_at(angle, 1, 256)
+  require low.is_seen_at(angle, 1), high.is_seen_at(angle, 1)
   require not v.is_zero(), low.is_no_later(v), v.is_no_later(high)
   claim v.points_at(angle, 1)
 
-  bound_is_safe(low, 256, 256, false)
-  bound_is_safe(high, 256, 256, true)
+  bound_is_safe(low, 256, false)
+  bound_is_safe(high, 256, true)
   digits_keep_order(low, v, 256)
   digits_keep_order(v, high, 256)
 }
@@ -103,77 +103,67 @@ pub proof fn small_turn_adds(v: Vector, a: Int, v_gap: Int, w: Vector, b: Int, t
 // Three polynomials: the parts of a vector, and its supposed angle in units of 2^-266 ticks.
 pub spec data Curve { x: [Int], y: [Int], angle: [Int] }
 
-pub spec fn Curve.point_at(self, t: Int) -> Vector {
-  vector(polynomials.value(@x, t), polynomials.value(@y, t))
+pub spec fn Curve.point_at(self, t: Int) -> Vector { vector(value(@x, t), value(@y, t)) }
+
+pub spec fn Curve.angle_at(self, t: Int) -> Int { value(@angle, t) >> 266 }
+
+// The two parts of the turn from each point of a curve to the next, and the growth of its supposed
+// angle. They're kept out of a record, since the prover works out plain lists far faster.
+spec fn dots(x: [Int], y: [Int]) -> [Int] { plus(product(x, shifted(x)), product(y, shifted(y))) }
+
+spec fn crosses(x: [Int], y: [Int]) -> [Int] {
+  minus(product(x, shifted(y)), product(y, shifted(x)))
 }
 
-pub spec fn Curve.angle_at(self, t: Int) -> Int { polynomials.value(@angle, t) >> 266 }
-
-// The turn from each point of the curve to the next, and how much the supposed angle grows there.
-spec fn Curve.steps(self) -> Curve {
-  opaque
-
-  (next_x, next_y) = (polynomials.shifted(@x), polynomials.shifted(@y))
-  Curve {
-    x: polynomials.plus(polynomials.product(@x, next_x), polynomials.product(@y, next_y)),
-    y: polynomials.minus(polynomials.product(@x, next_y), polynomials.product(@y, next_x)),
-    angle: polynomials.minus(polynomials.shifted(@angle), @angle),
-  }
-}
+spec fn growths(angle: [Int]) -> [Int] { minus(shifted(angle), angle) }
 
 proof fn steps_are_right(curve: Curve, t: Int) {
-  claim curve.steps().point_at(t) == curve.point_at(t).turn_to(curve.point_at(t + 1))
-  claim polynomials.value(curve.steps().angle, t)
-    == polynomials.value(curve.angle, t + 1) - polynomials.value(curve.angle, t)
+  spec turn = curve.point_at(t).turn_to(curve.point_at(t + 1))
+
+  claim turn == vector(value(dots(curve.x, curve.y), t), value(crosses(curve.x, curve.y), t))
+  claim value(growths(curve.angle), t) == value(curve.angle, t + 1) - value(curve.angle, t)
 
   (x, y) = (curve.x, curve.y)
-  (next_x, next_y) = (polynomials.shifted(x), polynomials.shifted(y))
   polynomials.shifted_moves(x, t)
   polynomials.shifted_moves(y, t)
   polynomials.shifted_moves(curve.angle, t)
-  polynomials.product_multiplies(x, next_x, t)
-  polynomials.product_multiplies(y, next_y, t)
-  polynomials.product_multiplies(x, next_y, t)
-  polynomials.product_multiplies(y, next_x, t)
-  polynomials.plus_adds(polynomials.product(x, next_x), polynomials.product(y, next_y), t)
-  polynomials.minus_subtracts(polynomials.product(x, next_y), polynomials.product(y, next_x), t)
-  polynomials.minus_subtracts(polynomials.shifted(curve.angle), curve.angle, t)
+  polynomials.product_multiplies(x, shifted(x), t)
+  polynomials.product_multiplies(y, shifted(y), t)
+  polynomials.product_multiplies(x, shifted(y), t)
+  polynomials.product_multiplies(y, shifted(x), t)
+  polynomials.plus_adds(product(x, shifted(x)), product(y, shifted(y)), t)
+  polynomials.minus_subtracts(product(x, shifted(y)), product(y, shifted(x)), t)
+  polynomials.minus_subtracts(shifted(curve.angle), curve.angle, t)
 }
 
-// Whether the coefficients show that each of these steps up to `limit` is tiny, and has a slope
-// within 2^122 ticks of its supposed angle.
-spec fn are_seen_right(steps: Curve, limit: Int) -> Bool {
-  supposed = polynomials.product(steps.angle, steps.x)
-  error = polynomials.minus(polynomials.times(steps.y, radian() << 266), supposed)
-  polynomials.is_seen_below(1, [1], 1, steps.x, limit)
-    and polynomials.is_seen_below(0, [1], 1, steps.y, limit)
-    and polynomials.is_seen_below(1 << 60, steps.y, 1, steps.x, limit)
-    and polynomials.is_seen_below(1, error, 1 << 388, steps.x, limit)
-    and polynomials.is_seen_below(-1, error, 1 << 388, steps.x, limit)
+// Whether the coefficients show that each of these turns up to `limit` is tiny, and has a slope
+// within 2^122 ticks of its growth.
+spec fn are_seen_right(dot: [Int], cross: [Int], growth: [Int], limit: Int) -> Bool {
+  error = minus(polynomials.times(cross, radian() << 266), product(growth, dot))
+  is_seen_below(1, [1], 1, dot, limit)
+    and is_seen_below(0, [1], 1, cross, limit)
+    and is_seen_below(1 << 60, cross, 1, dot, limit)
+    and is_seen_below(1, error, 1 << 388, dot, limit)
+    and is_seen_below(-1, error, 1 << 388, dot, limit)
 }
 
-proof fn seen_step_is_right(steps: Curve, limit: Int, t: Int) {
-  spec turn = steps.point_at(t)
+proof fn seen_step_is_right(dot: [Int], cross: [Int], growth: [Int], limit: Int, t: Int) {
+  spec turn = vector(value(dot, t), value(cross, t))
 
-  require are_seen_right(steps, limit), 0 <= t <= limit
+  require are_seen_right(dot, cross, growth, limit), 0 <= t <= limit
 
   claim turn.x > 0 and 0 <= turn.y * (1 << 60) <= turn.x
-  claim is_near(
-    turn.y * (radian() << 266),
-    polynomials.value(steps.angle, t) * turn.x,
-    turn.x << 388,
-  )
+  claim is_near(turn.y * (radian() << 266), value(growth, t) * turn.x, turn.x << 388)
 
-  supposed = polynomials.product(steps.angle, steps.x)
-  error = polynomials.minus(polynomials.times(steps.y, radian() << 266), supposed)
-  polynomials.product_multiplies(steps.angle, steps.x, t)
-  polynomials.times_multiplies(steps.y, radian() << 266, t)
-  polynomials.minus_subtracts(polynomials.times(steps.y, radian() << 266), supposed, t)
-  polynomials.seen_is_below(1, [1], 1, steps.x, limit, t)
-  polynomials.seen_is_below(0, [1], 1, steps.y, limit, t)
-  polynomials.seen_is_below(1 << 60, steps.y, 1, steps.x, limit, t)
-  polynomials.seen_is_below(1, error, 1 << 388, steps.x, limit, t)
-  polynomials.seen_is_below(-1, error, 1 << 388, steps.x, limit, t)
+  error = minus(polynomials.times(cross, radian() << 266), product(growth, dot))
+  polynomials.product_multiplies(growth, dot, t)
+  polynomials.times_multiplies(cross, radian() << 266, t)
+  polynomials.minus_subtracts(polynomials.times(cross, radian() << 266), product(growth, dot), t)
+  polynomials.seen_is_below(1, [1], 1, dot, limit, t)
+  polynomials.seen_is_below(0, [1], 1, cross, limit, t)
+  polynomials.seen_is_below(1 << 60, cross, 1, dot, limit, t)
+  polynomials.seen_is_below(1, error, 1 << 388, dot, limit, t)
+  polynomials.seen_is_below(-1, error, 1 << 388, dot, limit, t)
 }
 
 // Cutting the supposed angles to whole ticks changes a step by less than one.
@@ -188,12 +178,10 @@ proof fn cut_step_is_near(turn: Vector, growth: Int, cut: Int) {
 
 // Whether the curve starts on the x axis, and can be seen to keep to its angle as far as `limit`.
 pub spec fn Curve.is_seen_right(self, limit: Int) -> Bool {
-  opaque
-
   @point_at(0).x > 0
     and @point_at(0).y == 0
     and @angle_at(0) == 0
-    and are_seen_right(@steps(), limit)
+    and are_seen_right(dots(@x, @y), crosses(@x, @y), growths(@angle), limit)
 }
 
 pub proof fn seen_curve_is_right(curve: Curve, limit: Int, t: Int) {
@@ -211,7 +199,13 @@ pub proof fn seen_curve_is_right(curve: Curve, limit: Int, t: Int) {
   gap = (t - 1) * ((1 << 122) + (1 << 104) + 1)
   seen_curve_is_right(curve, limit, t - 1)
   steps_are_right(curve, t - 1)
-  seen_step_is_right(curve.steps(), limit, t - 1)
-  cut_step_is_near(before.turn_to(now), polynomials.value(curve.steps().angle, t - 1), cut)
+  seen_step_is_right(
+    dots(curve.x, curve.y),
+    crosses(curve.x, curve.y),
+    growths(curve.angle),
+    limit,
+    t - 1,
+  )
+  cut_step_is_near(before.turn_to(now), value(growths(curve.angle), t - 1), cut)
   small_turn_adds(before, curve.angle_at(t - 1), gap, now, cut, (1 << 122) + 1)
 }

@@ -223,18 +223,13 @@ spec fn shortened(v: Vector, is_later: Bool) -> Vector {
   vector((v.x * (1 << 320) + x_extra).floor_div(size), (v.y * (1 << 320) + y_extra).floor_div(size))
 }
 
-// A bound on the digits from above or from below, of which only the first `depth` are worked out.
-// Each square is shortened where that errs on the safe side, so the prover can do that for a
-// constant, which is how the tables are checked.
-spec fn digits_bound(v: Vector, count: Int, depth: Int, is_above: Bool) -> Int {
+// A bound on the digits, from above or from below. Each square is shortened where that errs on the
+// safe side, so the prover can work this out for a constant. That's too slow for a whole table.
+spec fn digits_bound(v: Vector, count: Int, is_above: Bool) -> Int {
   decreases count
 
   if count <= 0 { return 0 }
-  if depth <= 0 {
-    return if is_above { (1 << count) - 1 } else { 0 }
-  }
-
-  rest = digits_bound(stand_in(v.times(v), is_above), count - 1, depth - 1, is_above)
+  rest = digits_bound(stand_in(v.times(v), is_above), count - 1, is_above)
   (if v.is_past_half() { 1 << (count - 1) } else { 0 }) + rest
 }
 
@@ -260,8 +255,8 @@ proof fn stand_in_is_safe(v: Vector, count: Int, is_later: Bool) {
   if is_later { digits_keep_order(v, other, count) } else { digits_keep_order(other, v, count) }
 }
 
-proof fn bound_is_safe(v: Vector, count: Int, depth: Int, is_above: Bool) {
-  spec bound = digits_bound(v, count, depth, is_above)
+proof fn bound_is_safe(v: Vector, count: Int, is_above: Bool) {
+  spec bound = digits_bound(v, count, is_above)
 
   require not v.is_zero(), count >= 0
   decreases count
@@ -269,24 +264,24 @@ proof fn bound_is_safe(v: Vector, count: Int, depth: Int, is_above: Bool) {
   claim if is_above { digits(v, count) <= bound } else { bound <= digits(v, count) }
 
   digits_fit(v, count)
-  if count > 0 and depth > 0 {
+  if count > 0 {
     product_is_not_zero(v, v)
     stand_in_is_safe(v.times(v), count - 1, is_above)
-    bound_is_safe(stand_in(v.times(v), is_above), count - 1, depth - 1, is_above)
+    bound_is_safe(stand_in(v.times(v), is_above), count - 1, is_above)
   }
 }
 
-// Whether the first `depth` digits show that the vector points at this angle.
-pub spec fn Vector.is_seen_at(self, angle: Int, gap: Int, depth: Int) -> Bool {
+// Whether those bounds show that the vector points at this angle.
+pub spec fn Vector.is_seen_at(self, angle: Int, gap: Int) -> Bool {
   not @is_zero()
-    and angle - gap <= digits_bound(self, 256, depth, false)
-    and digits_bound(self, 256, depth, true) <= angle + gap
+    and angle - gap <= digits_bound(self, 256, false)
+    and digits_bound(self, 256, true) <= angle + gap
 }
 
-pub proof fn seen_points_at(v: Vector, angle: Int, gap: Int, depth: Int) {
-  require v.is_seen_at(angle, gap, depth)
+pub proof fn seen_points_at(v: Vector, angle: Int, gap: Int) {
+  require v.is_seen_at(angle, gap)
   claim v.points_at(angle, gap)
 
-  bound_is_safe(v, 256, depth, false)
-  bound_is_safe(v, 256, depth, true)
+  bound_is_safe(v, 256, false)
+  bound_is_safe(v, 256, true)
 }
