@@ -19,7 +19,7 @@ import ./kernels/products
 import ./kernels/quotient
 import ./kernels/root
 import ./kernels/rounding { is_nearest, nearest_fits }
-import ./kernels/turns { is_near_cosine }
+import ./kernels/turns { is_near_cosine, is_near_heading }
 
 // A signed number from -2^63 to just below 2^63, counted in units of 2^-64. The count is an i128
 // and not a U128 so that `<` puts the negative numbers first.
@@ -366,9 +366,15 @@ pub fn heading(x: Fixed, y: Fixed) -> Fixed fails MathError {
   claim never panics
   claim if x == zero and y == zero { fails :out_of_domain } else { succeeds }
   claim if succeeds { result.units == arctangent.recipe(x.units, y.units) }
-  claim if succeeds { -(1 << 63) <= result.units <= 1 << 63 }
+
+  // It's at most 0.8 of a unit from the true angle, and is on the same side of the x axis.
+  claim if succeeds { is_near_heading(result.units, x.units, y.units) }
+  claim if succeeds {
+    if y.units < 0 { -(1 << 63) <= result.units <= 0 } else { 0 <= result.units <= 1 << 63 }
+  }
 
   if x == zero and y == zero { fail :out_of_domain }
+  proof arctangent.recipe_is_near(x.units, y.units)
 
   // Mirroring one quadrant's answer into the others makes the symmetries exact.
   acute = arctangent.of(x.magnitude(), y.magnitude())

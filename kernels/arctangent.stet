@@ -4,14 +4,19 @@
 // word, so the vector's length can't change the answer. A table gives the angle of the slope's
 // first 8 bits. Turning the vector back by that angle leaves a slope below 1 / 256, and a
 // polynomial gives the angle of that.
+//
+// The answer is off by under 0.8 of a unit: 0.16 from rounding the slope, 0.08 from the table, 0.03
+// from that polynomial and its argument, and 0.5 from the last rounding.
 
-part proofs/arctangent
+part proofs/arctangent, proofs/arctangent_error
 
 import u128 { U128 }
 import ./cosine { quarter_turn }
-import ./cubic { Cubic, recipe_fits }
+import ./cubic { Cubic, odd_series_loses_little }
+import ./proofs/bounds { is_near, product_is_bounded }
 import ./quotient
 import ./series
+import ./turns { Curve, Vector, is_near_heading, vector }
 
 // Entry i is the angle of the vector (256, i), in units of 2^-67 turns.
 const step_angles: [u64; 256] = angle_table()
@@ -37,10 +42,10 @@ pub spec fn acute_recipe(x: Int, y: Int) -> Int {
 spec fn slope_recipe(slope: Int) -> Int {
   opaque
 
-  rest = rest_recipe(slope)
-  rest_angle = rest * terms.recipe(rest * rest / (1 << 64)) / (1 << 64)
-  (step_angles[u8.wrap(slope / (1 << 56))] * 128 + rest_angle + 512) / 1024
+  (step_angles[u8.wrap(slope / (1 << 56))] * 128 + rest_angle(rest_recipe(slope)) + 512) / 1024
 }
+
+spec fn rest_angle(rest: Int) -> Int { rest * terms.recipe(rest * rest / (1 << 64)) / (1 << 64) }
 
 spec fn rest_recipe(slope: Int) -> Int {
   run = (1 << 63) + max(slope * (slope / (1 << 56)) / 512, 0)

@@ -35,17 +35,17 @@ spec fn digits(v: Vector, count: Int) -> Int {
   (if v.is_past_half() { 1 << (count - 1) } else { 0 }) + digits(v.times(v), count - 1)
 }
 
-// Whether the vector's angle is within `gap` of `angle`, give or take whole turns. All three are in
-// ticks, of which there are 2^256 to a turn, and so 2^192 to a unit.
+// Whether the vector's angle, rounded down, is within `gap` of `angle`, give or take whole turns.
+// All three are in ticks, of which there are 2^256 to a turn, and so 2^192 to a unit.
 pub spec fn Vector.points_at(self, angle: Int, gap: Int) -> Bool {
   opaque
 
   not @is_zero() and (digits(self, 256) - angle + gap).floor_mod(1 << 256) <= 2 * gap
 }
 
-// Whether a heading, in units, is within 0.75 of a unit of the true angle of (x, y).
+// Whether a heading, in units, is within 0.8 of a unit of the true angle of (x, y).
 pub spec fn is_near_heading(heading: Int, x: Int, y: Int) -> Bool {
-  vector(x, y).points_at(heading << 192, (3 << 190) - 1)
+  vector(x, y).points_at(heading << 192, (4 << 192) / 5 - 1)
 }
 
 // Whether a cosine is within 0.8 of a unit of the true cosine of the angle. Both are in units.
