@@ -453,7 +453,7 @@ pub fn rotate(x: Fixed, y: Fixed, angle: Fixed) -> (Fixed, Fixed) fails MathErro
   (Fixed { units: new_x }, Fixed { units: new_y })
 }
 
-// Each of these holds wherever the mirrored or turned answer fits.
+// These three leave out an answer of `min_value`, since its negative doesn't fit.
 pub proof fn rotation_mirrors(x: Fixed, y: Fixed, angle: Fixed, minus_y: Fixed, mirrored: Fixed) {
   require minus_y.units == -y.units, is_same_angle(mirrored.units, -angle.units)
   claim if rotate(x, y, angle) returns answer and answer.1 != min_value {
@@ -461,9 +461,12 @@ pub proof fn rotation_mirrors(x: Fixed, y: Fixed, angle: Fixed, minus_y: Fixed, 
   }
 
   sine_and_cosine_mirror(angle, mirrored)
-  (before, after) = (exact_rotation(x, y, angle), exact_rotation(x, minus_y, mirrored))
-  prove after.0 == before.0 and after.1 == -before.1
-  if rotate(x, y, angle) returns answer { rounding_mirrors(answer.1.units, before.1) }
+  if rotate(x, y, angle) returns answer and answer.1 != min_value {
+    exact = exact_rotation(x, y, angle)
+    prove exact_rotation(x, minus_y, mirrored) == (exact.0, -exact.1)
+    rounding_mirrors(answer.1.units, exact.1)
+    nearest_is_rotation(x, minus_y, mirrored, answer.0, answer.1.neg())
+  }
 }
 
 pub proof fn rotation_turns_with_vector(x: Fixed, y: Fixed, angle: Fixed, minus_y: Fixed) {
@@ -472,9 +475,12 @@ pub proof fn rotation_turns_with_vector(x: Fixed, y: Fixed, angle: Fixed, minus_
     rotate(minus_y, x, angle) == (answer.1.neg(), answer.0)
   }
 
-  (before, after) = (exact_rotation(x, y, angle), exact_rotation(minus_y, x, angle))
-  prove after.0 == -before.1 and after.1 == before.0
-  if rotate(x, y, angle) returns answer { rounding_mirrors(answer.1.units, before.1) }
+  if rotate(x, y, angle) returns answer and answer.1 != min_value {
+    exact = exact_rotation(x, y, angle)
+    prove exact_rotation(minus_y, x, angle) == (-exact.1, exact.0)
+    rounding_mirrors(answer.1.units, exact.1)
+    nearest_is_rotation(minus_y, x, angle, answer.1.neg(), answer.0)
+  }
 }
 
 pub proof fn rotation_turns_with_angle(x: Fixed, y: Fixed, angle: Fixed, turned: Fixed) {
@@ -484,9 +490,12 @@ pub proof fn rotation_turns_with_angle(x: Fixed, y: Fixed, angle: Fixed, turned:
   }
 
   sine_and_cosine_turn(angle, turned)
-  (before, after) = (exact_rotation(x, y, angle), exact_rotation(x, y, turned))
-  prove after.0 == -before.1 and after.1 == before.0
-  if rotate(x, y, angle) returns answer { rounding_mirrors(answer.1.units, before.1) }
+  if rotate(x, y, angle) returns answer and answer.1 != min_value {
+    exact = exact_rotation(x, y, angle)
+    prove exact_rotation(x, y, turned) == (-exact.1, exact.0)
+    rounding_mirrors(answer.1.units, exact.1)
+    nearest_is_rotation(x, y, turned, answer.1.neg(), answer.0)
+  }
 }
 
 // A text cut into a sign, what comes before its first point, and what comes after that.

@@ -10,7 +10,19 @@ proof fn fits_after_rounding(units: Int, n: Int, d: Int) {
 // Ties go to the even number, so rounding favors neither sign.
 proof fn rounding_mirrors(units: Int, n: Int) {
   require is_nearest(units, n, 1 << 64)
-  claim is_nearest(-units, -n, 1 << 64) and nearest_fits(-n, 1 << 64) == fits(-units)
+  claim is_nearest(-units, -n, 1 << 64)
+}
+
+// Only one number is nearest, so a pair that's nearest to the exact rotation is `rotate`'s answer.
+proof fn nearest_is_rotation(x: Fixed, y: Fixed, angle: Fixed, new_x: Fixed, new_y: Fixed) {
+  spec exact = exact_rotation(x, y, angle)
+
+  require is_nearest(new_x.units, exact.0, 1 << 64), is_nearest(new_y.units, exact.1, 1 << 64)
+
+  claim rotate(x, y, angle) == (new_x, new_y)
+
+  fits_after_rounding(new_x.units, exact.0, 1 << 64)
+  fits_after_rounding(new_y.units, exact.1, 1 << 64)
 }
 
 // The whole part is an even count of units, so only the fraction has to be rounded.
