@@ -462,6 +462,7 @@ pub proof fn rotation_mirrors(x: Fixed, y: Fixed, angle: Fixed, minus_y: Fixed, 
 
   sine_and_cosine_mirror(angle, mirrored)
   if rotate(x, y, angle) returns answer and answer.1 != min_value {
+    // The exact parts mirror, and rounding keeps that.
     exact = exact_rotation(x, y, angle)
     prove exact_rotation(x, minus_y, mirrored) == (exact.0, -exact.1)
     rounding_mirrors(answer.1.units, exact.1)
@@ -476,6 +477,7 @@ pub proof fn rotation_turns_with_vector(x: Fixed, y: Fixed, angle: Fixed, minus_
   }
 
   if rotate(x, y, angle) returns answer and answer.1 != min_value {
+    // The exact parts turn, and rounding keeps that.
     exact = exact_rotation(x, y, angle)
     prove exact_rotation(minus_y, x, angle) == (-exact.1, exact.0)
     rounding_mirrors(answer.1.units, exact.1)
@@ -491,6 +493,7 @@ pub proof fn rotation_turns_with_angle(x: Fixed, y: Fixed, angle: Fixed, turned:
 
   sine_and_cosine_turn(angle, turned)
   if rotate(x, y, angle) returns answer and answer.1 != min_value {
+    // The exact parts turn, and rounding keeps that.
     exact = exact_rotation(x, y, angle)
     prove exact_rotation(x, y, turned) == (-exact.1, exact.0)
     rounding_mirrors(answer.1.units, exact.1)

@@ -70,7 +70,6 @@ pub inline fn of(fraction: u64) -> i128 {
 
   from_peak = min(fraction, 0 -% fraction)
   size = in_first_quarter(min(from_peak, 2 * quarter_turn - from_peak))
-  prove from_peak == min(fraction, (1 << 64) - fraction)
   if from_peak > quarter_turn { -size } else { size }
 }
 

@@ -84,7 +84,6 @@ inline fn wide_root(n: U256) -> U128 {
   // The step is residual / (2 * below), with both cut down to fit one division.
   residual = n.minus(squared(below))
   cut = U128 { high: residual.high.low, low: residual.low.high }.shr(1)
-  prove cut.value() == residual.value() / (1 << 65)
   (step, _) = cut.high.div_wide(cut.low, below.high)
   proof step_is_near(n.value(), below.value(), below.high, cut.value(), step)
   candidate = below.wrapping_add(U128 { low: step })

@@ -46,7 +46,6 @@ pub inline fn fraction(n: U128, d: U128) -> u64 {
   proof {
     leading_zeros_fit(d)
     mul_monotonic(n.value() + 1, d.value(), u128.pow2(shift))
-    prove top.value() == n.value() * u128.pow2(shift)
     prove divisor.value() == d.value() * u128.pow2(shift)
   }
 

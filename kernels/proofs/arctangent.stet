@@ -7,18 +7,12 @@ proof fn equal_slopes_round_alike(x: Int, y: Int, u: Int, v: Int) {
   claim (x < y) == (u < v) and (x == y) == (u == v)
 
   slope = y * (1 << 64) / x
-  prove slope * x <= y * (1 << 64) < (slope + 1) * x
-  mul_monotonic(slope * x, y * (1 << 64), u)
-  mul_monotonic(y * (1 << 64) + 1, (slope + 1) * x, u)
   prove slope * u <= v * (1 << 64) < (slope + 1) * u
 }
 
 proof fn same_way_has_same_signs(x: Int, y: Int, u: Int, v: Int) {
   require x * v == y * u, x * u + y * v > 0
   claim (x < 0) == (u < 0) and (x == 0) == (u == 0)
-
-  prove u * (x * x + y * y) == x * (x * u + y * v)
-  prove x * x + y * y > 0
 }
 
 pub proof fn recipe_ignores_length(x: Int, y: Int, u: Int, v: Int) {

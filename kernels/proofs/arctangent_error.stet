@@ -22,7 +22,6 @@ proof fn point_is_near(angle: u64) {
   claim point_of(angle).points_at(angle << 189, 10 << 182)
 
   cosine.exact_point_is_near(angle / (1 << 57), angle % (1 << 57) * 64)
-  prove ((angle / (1 << 57)) << 246) + ((angle % (1 << 57) * 64) << 183) == angle << 189
 }
 
 proof fn neighbor_is_near(point: Vector, angle: Int, neighbor: Vector) {
@@ -55,7 +54,6 @@ proof fn polynomial_is_near(rest: Int) {
 
   turns.seen_curve_is_right(curve(), 1 << 64, rest)
   odd_series_loses_little(terms, rest, 2)
-  prove curve().point_at(rest) == vector(1 << 72, rest)
   turns.gap_widens(
     vector(1 << 72, rest),
     curve().angle_at(rest),
@@ -71,12 +69,7 @@ proof fn rest_is_near(x: Int, y: Int, rest: Int) {
   claim 0 <= rest <= 1 << 64
   claim vector(1 << 72, rest).turn_to(vector(x, y)).slopes_at(0, 2 << 182)
 
-  run = x / 512
-  prove rest * run <= y * (1 << 63) < rest * run + run
-  prove 0 <= rest <= 1 << 64
   product_is_bounded(rest, 1 << 64, x % 512, 512)
-  prove rest * x == 512 * rest * run + rest * (x % 512)
-  mul_nonnegative(rest, y)
 }
 
 // The angle before its last rounding, in units of 2^-74 turns.
@@ -93,8 +86,6 @@ proof fn long_angle_is_near(slope: Int) {
 
   (step, rest) = (slope / (1 << 56), rest_recipe(slope))
   (x, y) = ((1 << 72) + slope * step, slope % (1 << 56) * 256)
-  prove 0 <= slope * step < 1 << 72
-  prove rest == y * (1 << 63) / (x / 512)
   rest_is_near(x, y, rest)
   polynomial_is_near(rest)
   (angle, gap) = (rest_angle(rest) << 182, (26 << 182) + (1 << 104))
@@ -102,6 +93,8 @@ proof fn long_angle_is_near(slope: Int) {
 
   step_is_near(step)
   whole = vector(1 << 64, slope)
+
+  // That's the vector turned back by the step's angle, so the two angles add up.
   prove vector(256, step).turn_to(whole) == vector(x, y)
   turns.turn_adds(vector(256, step), step_angles[step] << 189, 76 << 182, whole, angle, gap)
   turns.gap_widens(
@@ -113,17 +106,6 @@ proof fn long_angle_is_near(slope: Int) {
   )
 }
 
-// A slope that's 2^-64 too low is 1 / (2 pi) of a unit too low in angle.
-proof fn slope_is_near(x: Int, y: Int, slope: Int) {
-  require 0 <= y < x, slope == y * (1 << 64) / x
-  claim 0 <= slope < 1 << 64
-  claim vector(1 << 64, slope).turn_to(vector(x, y)).slopes_at(0, 163 << 182)
-
-  prove slope * x <= y * (1 << 64) < slope * x + x
-
-  mul_nonnegative(slope, y)
-}
-
 proof fn shallow_is_near(x: Int, y: Int) {
   spec slope = y * (1 << 64) / x
 
@@ -131,11 +113,12 @@ proof fn shallow_is_near(x: Int, y: Int) {
 
   claim vector(x, y).points_at(slope_recipe(slope) << 192, 779 << 182)
 
-  slope_is_near(x, y, slope)
   long_angle_is_near(slope)
   long = long_angle(slope) << 182
+
+  // A slope that's 2^-64 too low is 1 / (2 pi) of a unit too low in angle.
+  prove vector(1 << 64, slope).turn_to(vector(x, y)).slopes_at(0, 163 << 182)
   turns.small_turn_adds(vector(1 << 64, slope), long, 103 << 182, vector(x, y), 0, 163 << 182)
-  prove slope_recipe(slope) == (long_angle(slope) + 512) / 1024
   turns.gap_widens(
     vector(x, y),
     long,
@@ -154,11 +137,11 @@ proof fn acute_is_near(x: Int, y: Int) {
     turns.diagonal_is_at_an_eighth(x)
     turns.gap_widens(vector(x, y), angle, 0, angle, (779 << 182) + 2)
   } else if x < y {
+    // A steep vector is the mirror image of a shallow one.
     shallow_is_near(y, x)
     turns.mirrors_subtract(vector(y, x), (1 << 254) - angle, 779 << 182)
   } else {
     shallow_is_near(x, y)
-    turns.gap_widens(vector(x, y), angle, 779 << 182, angle, (779 << 182) + 2)
   }
 }
 

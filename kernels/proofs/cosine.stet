@@ -10,7 +10,6 @@ proof fn product_grows(small: Int, large: Int, next_small: Int, next_large: Int)
     large - next_large <= next_small - small
   claim 0 <= small * large / (1 << 64) <= next_small * next_large / (1 << 64)
 
-  mul_monotonic(large - next_large, next_small - small, small)
   mul_monotonic(small, next_large, next_small - small)
 }
 
@@ -18,8 +17,6 @@ proof fn square_grows_slowly(s: Int, t: Int) {
   require 0 <= s <= t <= 1 << 63
   claim 0 <= s * s / (1 << 64) <= t * t / (1 << 64) <= 1 << 62
   claim t * t / (1 << 64) - s * s / (1 << 64) <= t - s
-
-  prove 0 <= s * s <= t * t <= 1 << 126
 
   mul_monotonic(s + t, 1 << 64, t - s)
 }
@@ -31,12 +28,8 @@ proof fn terms_grow(s: Int, t: Int) {
 
   (v, w) = (s * s / (1 << 64), t * t / (1 << 64))
   square_grows_slowly(s, t)
-  cubic.recipe_fits(versine_terms, v)
-  cubic.recipe_fits(versine_terms, w)
   cubic.recipe_moves_slowly(versine_terms, v, w)
   product_grows(v, versine_terms.recipe(v), w, versine_terms.recipe(w))
-  cubic.recipe_fits(sine_terms, v)
-  cubic.recipe_fits(sine_terms, w)
   cubic.recipe_moves_slowly(sine_terms, v, w)
   product_grows(s, sine_terms.recipe(v), t, sine_terms.recipe(w))
 }
@@ -46,18 +39,12 @@ proof fn falls_within_step(step: Int, s: Int, t: Int) {
   claim long_recipe(step, t) <= long_recipe(step, s) <= cosines[step].value()
 
   terms_grow(s, t)
-  mul_monotonic(versine_recipe(s), versine_recipe(t), cosines[step].high)
-  mul_monotonic(sine_recipe(s), sine_recipe(t), cosines[256 - step].high)
 }
 
 proof fn falls_between_steps(step: Int) {
   require 0 <= step < 256
   claim cosines[step + 1].value() <= long_recipe(step, last_t())
     and cosines[step].value() <= 1 << 127
-
-  prove every i in 0..256 {
-    cosines[i + 1].value() <= long_recipe(i, last_t()) and cosines[i].value() <= 1 << 127
-  }
 }
 
 proof fn long_recipe_fits(angle: Int) {
@@ -77,14 +64,7 @@ proof fn next_is_no_more(angle: Int) {
   claim quarter_recipe(angle + 1) <= quarter_recipe(angle)
 
   (step, t) = (angle / (1 << 54), angle % (1 << 54) * 512)
-  long_recipe_fits(angle + 1)
-  if t == last_t() {
-    prove (angle + 1) / (1 << 54) == step + 1
-    falls_between_steps(step)
-  } else {
-    prove (angle + 1) / (1 << 54) == step and (angle + 1) % (1 << 54) * 512 == t + 512
-    falls_within_step(step, t, t + 512)
-  }
+  if t == last_t() { falls_between_steps(step) } else { falls_within_step(step, t, t + 512) }
 }
 
 proof fn quarter_never_rises(a: Int, b: Int) {
@@ -103,7 +83,6 @@ pub proof fn recipe_rises_to_peak(a: Int, b: Int) {
   claim recipe(a) <= recipe(b)
 
   (from_a, from_b) = (-a, -b)
-  prove quarter_recipe(1 << 62) == 0
   quarter_never_rises(min(from_b, 1 << 62), min(from_a, 1 << 62))
   quarter_never_rises(min((1 << 63) - from_a, 1 << 62), min((1 << 63) - from_b, 1 << 62))
 }

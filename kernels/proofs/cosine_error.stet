@@ -73,7 +73,6 @@ proof fn curve_is_near(t: Int) {
   claim curve().point_at(t).points_at(t << 183, 9 << 182)
 
   turns.seen_curve_is_right(curve(), 1 << 63, t)
-  prove curve().angle_at(t) == t << 183
   gap = t * ((1 << 122) + (1 << 104) + 1)
   turns.gap_widens(curve().point_at(t), t << 183, gap, t << 183, 9 << 182)
 }
@@ -101,15 +100,12 @@ proof fn terms_are_near(t: Int) {
   claim 0 <= sine_recipe(t) <= 1 << 63 and is_near(sine_recipe(t) << 519, exact.y, 4 << 519)
 
   cubic.odd_series_loses_little(sine_terms, t, 1)
-  polynomials.times_multiplies([0] + sine_terms.exact(), 1 << 71, t)
 
   (rounded, unrounded) =
     (versine_terms.recipe(t * t / (1 << 64)), polynomials.value(versine_terms.exact(), t))
   square_grows_slowly(t, t)
   cubic.rounding_loses_little(versine_terms, t)
   cubic.product_loses_little(t, rounded, unrounded, 1 << 384, 6)
-  polynomials.times_multiplies(versine_terms.exact(), -1, t)
-  prove exact.x == (1 << 589) - t * t * unrounded
 }
 
 // The point at a whole number of steps and t * 2^-73 turns, in units of 2^-716.
@@ -136,8 +132,6 @@ proof fn product_is_on_circle(v: Vector, w: Vector) {
   require is_near(v.norm(), 1 << 254, 1 << 128), is_near(w.norm(), 1 << 1178, 1 << 1108)
   claim is_near(v.times(w).norm(), 1 << 1432, 1 << 1363)
 
-  prove v.times(w).norm() == v.norm() * w.norm()
-
   product_is_bounded(v.norm() - (1 << 254), 1 << 128, w.norm(), 1 << 1179)
 }
 
@@ -153,8 +147,6 @@ proof fn term_loses_little(whole: Int, rounded: Int, exact: Int, place: Int, cou
 
   product_is_bounded(whole, 1 << 127, rounded * place - exact, count * place)
   product_is_bounded(whole % (1 << 64), 1 << 64, rounded, 1 << 63)
-  product_is_bounded(whole % (1 << 64) * rounded, 1 << 127, place, place)
-  prove whole * rounded == (product << 64) + whole % (1 << 64) * rounded
 }
 
 proof fn long_recipe_is_near(step: Int, t: Int) {
@@ -164,8 +156,6 @@ proof fn long_recipe_is_near(step: Int, t: Int) {
   (start, part) = (entry(step), curve().point_at(t))
   entry_is_on_circle(step)
   terms_are_near(t)
-  prove cosines[step].high == start.x / (1 << 64)
-    and cosines[256 - step].high == start.y / (1 << 64)
   term_loses_little(start.x, versine_recipe(t), (1 << 589) - part.x, 1 << 512, 8)
   term_loses_little(start.y, sine_recipe(t), part.y, 1 << 519, 4)
 }
@@ -186,7 +176,6 @@ proof fn quarter_is_near(angle: Int) {
 
   (step, t) = (angle / (1 << 54), angle % (1 << 54) * 512)
   exact_point_is_near(step, t)
-  prove (step << 246) + (t << 183) == angle << 192
   entry_is_on_circle(step)
   curve_is_on_circle(t)
   product_is_on_circle(entry(step), curve().point_at(t))
@@ -217,8 +206,6 @@ proof fn witness_unfolds(
   turns.mirrors_subtract(vector(x, point.y), upper << 192, upper_gap)
   gap = upper_gap + Int(is_below)
   turns.whole_turns_add(image, (if is_below { -upper } else { upper }) << 192, gap, whole)
-  turns.gap_widens(image, unfolded << 192, gap, unfolded << 192, 1 << 186)
-  prove image.norm() == point.norm()
   witness_is_enough(image, if is_left { -cosine } else { cosine }, unfolded)
 }
 

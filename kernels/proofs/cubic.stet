@@ -9,11 +9,6 @@ proof fn product_fits(w: Int, rest: Int) {
 pub proof fn recipe_fits(cubic: Cubic, w: Int) {
   require 0 <= w <= 1 << 64
   claim cubic.a - cubic.b <= cubic.recipe(w) <= cubic.a
-
-  inner = less_product(cubic.c, w, cubic.d)
-  product_fits(w, cubic.d)
-  product_fits(w, inner)
-  product_fits(w, less_product(cubic.b, w, inner))
 }
 
 proof fn product_moves_slowly(v: Int, at_v: Int, w: Int, at_w: Int) {
@@ -21,8 +16,6 @@ proof fn product_moves_slowly(v: Int, at_v: Int, w: Int, at_w: Int) {
   claim is_near(v * at_v / (1 << 64), w * at_w / (1 << 64), w - v)
 
   product_is_bounded(v, 1 << 63, at_v - at_w, w - v)
-  mul_monotonic(at_w, 1 << 63, w - v)
-  prove is_near(v * at_v, w * at_w, (w - v) << 64)
 }
 
 // Even with its rounding, a cubic never moves further than its argument does.
@@ -32,10 +25,6 @@ pub proof fn recipe_moves_slowly(cubic: Cubic, v: Int, w: Int) {
 
   (inner_v, inner_w) = (less_product(cubic.c, v, cubic.d), less_product(cubic.c, w, cubic.d))
   product_fits(v, cubic.d)
-  product_fits(w, cubic.d)
-  product_fits(v, inner_v)
-  product_fits(w, inner_w)
-  product_moves_slowly(v, cubic.d, w, cubic.d)
   product_moves_slowly(v, inner_v, w, inner_w)
   product_moves_slowly(v, less_product(cubic.b, v, inner_v), w, less_product(cubic.b, w, inner_w))
 }
@@ -54,20 +43,10 @@ pub proof fn product_loses_little(t: Int, rest: Int, exact_rest: Int, place: Int
   claim is_near((product * place) << 128, t * t * exact_rest, ((count + 2) * place) << 128)
 
   w = t * t / (1 << 64)
-  prove 0 <= t * t <= 1 << 128
   product_is_bounded(t * t - w * (1 << 64), 1 << 64, rest, 1 << 64)
   lost = t * t * rest - product * (1 << 128)
-  prove is_near(lost, 0, 2 << 128)
   product_is_bounded(lost, 2 << 128, place, place)
   product_is_bounded(t * t, 1 << 128, rest * place - exact_rest, count * place)
-}
-
-proof fn exact_is_nested(cubic: Cubic, t: Int) {
-  claim polynomials.value(cubic.exact(), t)
-      == (cubic.a << 384)
-        - t * t * ((cubic.b << 256) - t * t * ((cubic.c << 128) - t * t * cubic.d)) by {
-    unfold polynomials.value(cubic.exact(), t) 8
-  }
 }
 
 pub proof fn rounding_loses_little(cubic: Cubic, t: Int) {
@@ -83,13 +62,9 @@ pub proof fn rounding_loses_little(cubic: Cubic, t: Int) {
   exact_inner = (cubic.c << 128) - t * t * cubic.d
   middle = less_product(cubic.b, w, inner)
   exact_middle = (cubic.b << 256) - t * t * exact_inner
-  recipe_fits(cubic, w)
-  product_fits(w, cubic.d)
-  product_fits(w, inner)
   product_loses_little(t, cubic.d, cubic.d, 1, 0)
   product_loses_little(t, inner, exact_inner, 1 << 128, 2)
   product_loses_little(t, middle, exact_middle, 1 << 256, 4)
-  exact_is_nested(cubic, t)
 }
 
 // The same for t times the cubic, which is a series of odd powers. The limit of t is in halves.
@@ -104,7 +79,6 @@ pub proof fn odd_series_loses_little(cubic: Cubic, t: Int, halves: Int) {
   rounded = cubic.recipe(t * t / (1 << 64))
   rounding_loses_little(cubic, t)
   mul_monotonic(rounded, 1 << 64, t)
-  prove polynomials.value([0] + cubic.exact(), t) == t * polynomials.value(cubic.exact(), t)
   product_is_bounded(
     t,
     halves << 63,

@@ -18,9 +18,7 @@ proof fn part_fits(x: U128, zeros: Int) {
   leading_zeros_fit(x)
   if x.leading_zeros() == 0 { square_grows(1 << 127, x.value()) }
   if zeros > 0 {
-    prove 2 * u128.pow2(zeros - 1) == u128.pow2(zeros)
     pow2_is_power(zeros)
-    pow2_is_power(x.leading_zeros())
     power_grows_with_exponent(2, zeros, x.leading_zeros())
     mul_monotonic(2 * u128.pow2(zeros - 1), u128.pow2(x.leading_zeros()), x.value())
   }
@@ -32,14 +30,7 @@ proof fn root_scales_back(n: Int, scale: Int, scaled_root: Int, answer: Int) {
   claim is_root(answer, n)
   claim (answer < 1 << 127) == (n < 1 << 254)
 
-  if answer < 1 << 127 {
-    square_grows(answer + 1, 1 << 127)
-  } else {
-    square_grows(1 << 127, answer)
-  }
-
   square_grows(answer * scale, scaled_root)
-  square_grows(scaled_root + 1, (answer + 1) * scale)
 }
 
 // Whether one step of Newton's method is enough from `below`.
@@ -58,8 +49,6 @@ proof fn step_is_near(n: Int, below: Int, high: Int, cut: Int, step: Int) {
   claim step <= 1 << 35
   claim square(below + step - 1) <= n < square(below + step + 1)
 
-  mul_monotonic(1 << 62, high, step)
-  square_grows(step, 1 << 35)
   mul_monotonic(high << 64, below, step + 1)
   mul_monotonic(below, (high + 1) << 64, step)
 }

@@ -27,7 +27,6 @@ pub proof fn minus_subtracts(p: [Int], q: [Int], t: Int) {
   claim value(minus(p, q), t) == value(p, t) - value(q, t)
 
   times_multiplies(q, -1, t)
-  plus_adds(p, times(q, -1), t)
 }
 
 pub spec fn product(p: [Int], q: [Int]) -> [Int] {

@@ -70,10 +70,6 @@ proof fn upward_slope_is_angle(v: Vector, angle: Int, gap: Int) {
   claim v.points_at(angle, gap + (1 << 103))
 
   rise = v.y * (1 << 160) / v.x
-  prove rise * v.x <= v.y * (1 << 160) < (rise + 1) * v.x
-  prove 0 <= rise <= 1 << 100
-  prove rise * sliver() <= angle + gap
-  prove angle - gap <= (rise + 1) * sliver()
   lies_between_slivers(v, rise)
   gap_widens(v, rise * sliver(), 1 << 102, angle, gap + (1 << 103))
 }
@@ -84,7 +80,6 @@ proof fn slope_is_angle(v: Vector, angle: Int, gap: Int) {
 
   if v.y >= 0 {
     upward_slope_is_angle(v, angle, gap)
-    gap_widens(v, angle, gap + (1 << 103), angle, gap + (1 << 104) - 1)
   } else {
     upward_slope_is_angle(v.mirrored(), -angle, gap)
     mirrors_subtract(v.mirrored(), -angle, gap + (1 << 103))
@@ -125,10 +120,7 @@ proof fn steps_are_right(curve: Curve, t: Int) {
 
   (x, y) = (curve.x, curve.y)
   polynomials.shifted_moves(x, t)
-  polynomials.shifted_moves(y, t)
-  polynomials.shifted_moves(curve.angle, t)
   polynomials.product_multiplies(x, shifted(x), t)
-  polynomials.product_multiplies(y, shifted(y), t)
   polynomials.product_multiplies(x, shifted(y), t)
   polynomials.product_multiplies(y, shifted(x), t)
   polynomials.plus_adds(product(x, shifted(x)), product(y, shifted(y)), t)
@@ -173,7 +165,6 @@ proof fn cut_step_is_near(turn: Vector, growth: Int, cut: Int) {
   claim turn.slopes_at(cut, (1 << 122) + 1)
 
   mul_monotonic((cut - 1) << 266, growth, turn.x)
-  mul_monotonic(growth, (cut + 1) << 266, turn.x)
 }
 
 // Whether the curve starts on the x axis, and can be seen to keep to its angle as far as `limit`.

@@ -17,15 +17,9 @@ spec fn Vector.is_no_later(self, other: Vector) -> Bool {
   }
 }
 
-proof fn norm_is_positive(v: Vector) { claim v.norm() >= 0 and (v.norm() == 0) == v.is_zero() }
-
 proof fn product_is_not_zero(v: Vector, w: Vector) {
   require not v.is_zero(), not w.is_zero()
   claim not v.times(w).is_zero()
-
-  norm_is_positive(v)
-  norm_is_positive(w)
-  prove v.times(w).norm() == v.norm() * w.norm()
 }
 
 // Whether the vector is in the second or the fourth quadrant, counting the axis where each starts.
@@ -48,16 +42,8 @@ proof fn squares_keep_order(v: Vector, w: Vector) {
   require v.turn_to(w).y >= 0
   claim v.times(v).is_no_later(w.times(w))
 
-  square_shows_quadrant(v)
-  square_shows_quadrant(w)
   turn = v.turn_to(w)
   prove v.times(v).turn_to(w.times(w)).y == 2 * turn.x * turn.y
-  if v.is_in_late_quadrant() == w.is_in_late_quadrant() {
-    prove v.x * w.x >= 0 and v.y * w.y >= 0
-    mul_nonnegative(turn.x, turn.y)
-  } else {
-    prove w.is_in_late_quadrant()
-  }
 }
 
 proof fn digits_keep_order(v: Vector, w: Vector, count: Int) {
@@ -68,13 +54,10 @@ proof fn digits_keep_order(v: Vector, w: Vector, count: Int) {
   if count == 0 { return }
 
   if v.is_past_half() == w.is_past_half() {
-    product_is_not_zero(v, v)
-    product_is_not_zero(w, w)
     squares_keep_order(v, w)
     digits_keep_order(v.times(v), w.times(w), count - 1)
   } else {
     digits_fit(v.times(v), count - 1)
-    digits_fit(w.times(w), count - 1)
   }
 }
 
@@ -83,18 +66,7 @@ spec fn carry(v: Vector, w: Vector, product: Vector) -> Int {
   Int(Int(v.is_past_half()) + Int(w.is_past_half()) > Int(product.is_past_half()))
 }
 
-// A product is in the sum of its factors' quadrants, or in the next.
 spec fn quadrant(v: Vector) -> Int { 2 * Int(v.is_past_half()) + Int(v.is_in_late_quadrant()) }
-
-proof fn quadrants_add(v: Vector, w: Vector) {
-  require not v.is_zero(), not w.is_zero()
-  claim (quadrant(v.times(w)) - quadrant(v) - quadrant(w)).floor_mod(4) <= 1
-
-  prove v.x.sign() * w.x.sign() == (v.x * w.x).sign()
-  prove v.y.sign() * w.y.sign() == (v.y * w.y).sign()
-  prove v.x.sign() * w.y.sign() == (v.x * w.y).sign()
-  prove v.y.sign() * w.x.sign() == (v.y * w.x).sign()
-}
 
 // The first digits add up as they would in long addition.
 proof fn first_digits_add(v: Vector, w: Vector, product: Vector) {
@@ -105,9 +77,9 @@ proof fn first_digits_add(v: Vector, w: Vector, product: Vector) {
     == Int(product.is_past_half()) + 2 * carry(v, w, product)
 
   square_shows_quadrant(v)
-  square_shows_quadrant(w)
-  square_shows_quadrant(product)
-  quadrants_add(v, w)
+
+  // A product is in the sum of its factors' quadrants, or in the next.
+  prove (quadrant(product) - quadrant(v) - quadrant(w)).floor_mod(4) <= 1
 }
 
 proof fn digits_add(v: Vector, w: Vector, product: Vector, count: Int) {
@@ -120,10 +92,7 @@ proof fn digits_add(v: Vector, w: Vector, product: Vector, count: Int) {
 
   if count == 0 { return }
 
-  product_is_not_zero(v, v)
-  product_is_not_zero(w, w)
   first_digits_add(v, w, product)
-  prove product.times(product) == v.times(v).times(w.times(w))
   digits_add(v.times(v), w.times(w), product.times(product), count - 1)
 }
 
@@ -152,7 +121,6 @@ proof fn length_is_ignored(v: Vector, factor: Int) {
 
   claim digits(long, 256) == digits(v, 256)
 
-  prove not long.is_zero() and long.is_past_half() == v.is_past_half()
   digits_keep_order(v, long, 256)
   digits_keep_order(long, v, 256)
 }
@@ -161,10 +129,7 @@ pub proof fn turn_adds(v: Vector, a: Int, v_gap: Int, w: Vector, b: Int, turn_ga
   require v.points_at(a, v_gap), v.turn_to(w).points_at(b, turn_gap)
   claim w.points_at(a + b, v_gap + turn_gap + 1)
 
-  prove not w.is_zero()
-
   angles_add(v, a, v_gap, v.turn_to(w), b, turn_gap)
-  norm_is_positive(v)
   prove v.times(v.turn_to(w)) == vector(w.x * v.norm(), w.y * v.norm())
   length_is_ignored(w, v.norm())
 }
@@ -190,11 +155,7 @@ pub proof fn diagonal_is_at_an_eighth(x: Int) {
 
   // Two squarings bring it to the negative x axis, and one more to the positive.
   (up, left) = (2 * x * x, -(2 * x * x) * (2 * x * x))
-  prove up > 0 and left < 0
   axis_has_no_digits(left * left, 253)
-  prove digits(vector(left, 0), 254) == 1 << 253 by { unfold digits(vector(left, 0), 254) 1 }
-  prove digits(vector(0, up), 255) == 1 << 253 by { unfold digits(vector(0, up), 255) 1 }
-  prove digits(vector(x, x), 256) == 1 << 253 by { unfold digits(vector(x, x), 256) 1 }
 }
 
 // Mirroring in the x axis, the diagonal or the y axis takes the angle from 0, 1/4 or 1/2 of a turn.
@@ -204,11 +165,9 @@ pub proof fn mirrors_subtract(v: Vector, angle: Int, gap: Int) {
   claim vector(v.y, v.x).points_at((1 << 254) - angle, gap + 2)
   claim vector(-v.x, v.y).points_at((1 << 255) - angle, gap + 2)
 
-  norm_is_positive(v)
   axis_has_no_digits(v.norm(), 256)
   digits_add(v, v.mirrored(), vector(v.norm(), 0), 256)
   prove v.mirrored().points_at(-angle, gap + 1)
-  prove vector(0, 1).points_at(1 << 254, 0) and vector(-1, 0).points_at(1 << 255, 0)
   angles_add(v.mirrored(), -angle, gap + 1, vector(0, 1), 1 << 254, 0)
   angles_add(v.mirrored(), -angle, gap + 1, vector(-1, 0), 1 << 255, 0)
 }
@@ -263,9 +222,7 @@ proof fn bound_is_safe(v: Vector, count: Int, is_above: Bool) {
 
   claim if is_above { digits(v, count) <= bound } else { bound <= digits(v, count) }
 
-  digits_fit(v, count)
   if count > 0 {
-    product_is_not_zero(v, v)
     stand_in_is_safe(v.times(v), count - 1, is_above)
     bound_is_safe(stand_in(v.times(v), is_above), count - 1, is_above)
   }
