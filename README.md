@@ -74,12 +74,13 @@ fn main() {
 | Call | Result | Fails with | Time |
 |-|-|-|-:|
 | `a.sin()`, `a.cos()` | Less than one unit off, so exact at 0, 1 and -1 | Nothing | 14 ns |
-| `heading(x, y)` | The vector's angle, from -0.5 to 0.5. It's less than one unit off, so exact on the axes and diagonals | `:out_of_domain` at (0, 0) | 30 ns |
-| `length(x, y)`, `length(x, y, z)` | The largest number whose exact square doesn't exceed the exact sum of the squares | `:overflow` | 70 ns |
-| `rotate(x, y, a)` | (xc - ys, xs + yc), where c is `a.cos()` and s is `a.sin()`. Each part is rounded once, as `mul` rounds | `:overflow` | 58 ns |
+| `heading(x, y)` | The vector's angle, from -0.5 to 0.5. It's less than one unit off, so exact on the axes and diagonals | `:out_of_domain` at (0, 0) | 34 ns |
+| `length(x, y)`, `length(x, y, z)` | The largest number whose exact square doesn't exceed the exact sum of the squares | `:overflow` | 77 ns |
+| `rotate(x, y, a)` | (xc - ys, xs + yc), where c is `a.cos()` and s is `a.sin()`. Each part is rounded once, as `mul` rounds | `:overflow` | 64 ns |
 
 The sine never goes down as the angle rises from -0.25 to 0.25. Vectors that point exactly the same
-way have the same heading. Along the negative x axis that's 0.5, and just below it can round to -0.5.
+way have the same heading. The heading of the negative x axis is 0.5, and that of a vector just below
+it can round to -0.5.
 
 Mirroring a scene, or turning it by a quarter turn, does just that to every answer, to the bit. So
 neither side of a mirrored map has an edge. Headings may differ by a whole turn, and `min_value` has
@@ -89,7 +90,7 @@ no mirror image, so where `rotate` gives that, the mirrored call overflows.
 These hold for every input. The claims are in sixtyfour.stet, and take Stet's standard library as
 given.
 
-- No call in the first two tables can panic. None but printing allocates or frees memory.
+- No call in the three tables can panic. None but printing allocates or frees memory.
 - `add`, `sub`, `neg` and `abs` are exact, and `mul` and `div` give the nearest number, with ties to
   even. Each reports overflow when its rounded answer doesn't fit, and only then.
 - `div` reports division by zero when the divisor is zero, and only then.
@@ -98,29 +99,40 @@ given.
 - `log2` is within 0.62 of a unit of the true logarithm, and is exact for a power of two.
 - `exp2` is within 0.8 of a unit of the true power, and is exact for a whole number from -64 to 62.
   It's never negative, and it never decreases as its argument grows.
-- `log2` and `exp2` give just the bits of a `recipe` in kernels/, which is written in plain
-  integers. The recipes read the same tables as the code does, and it's only tested that those
-  haven't changed.
+- `sin`, `cos` and `heading` are within 0.8 of a unit of the true value, so they're exact wherever
+  that's a whole count of units. `heading` fails for the zero vector, and only then.
+- The sine never goes down from -0.25 to 0.25, and whole turns change no sine or cosine.
+- Vectors that point exactly the same way have the same heading.
+- `length` and `rotate` give just the results in their table. Each reports overflow when its rounded
+  answer doesn't fit, and only then.
+- Mirroring in the x axis, or turning by a quarter turn, does just that to a sine and a cosine, a
+  heading and a rotation, wherever the numbers fit. A length ignores the order and the signs of
+  its parts.
+- `log2`, `exp2`, `sin`, `cos` and `heading` give just the bits of a `recipe` in kernels/, which is
+  written in plain integers. The recipes read the same tables as the code does, and it's only tested
+  that those haven't changed.
 - The conversions of Ints, units and bits are exact, and `floor` rounds down.
-- The constants have their values, and `==` and `<` compare numbers by value.
+- The constants other than `tau` have their values, and `==` and `<` compare numbers by value.
 - `parse` gives the nearest number to a decimal of any length, with ties to even. It refuses only
   what isn't a decimal or doesn't fit, and says which.
 - A printed number reads back as itself, and no decimal with fewer digits after its point does.
 - A format such as JSON reads a number's text just as `parse` does, and refuses what it refuses.
 
 Stet's claims have no real numbers, so kernels/powers.stet says what a true power is: x is at most
-2^(p / q) when x^q is at most 2^p. The two error bounds are stated in those terms.
+2^(p / q) when x^q is at most 2^p. In the same way, kernels/turns.stet says what a true angle is:
+each time a vector is squared as a complex number, the half of the plane that it lands in gives one
+more binary digit. The error bounds are stated in those terms.
 
 ## What's only tested
-- That the bits of `log2` and `exp2` stay the same from one version to the next. The tests pin every
-  table entry, and checksums of over 250,000 answers of each.
+- That the bits of `log2`, `exp2`, `sin`, `cos` and `heading` stay the same from one version to the
+  next. The tests pin every table entry, and checksums of over 250,000 answers of each.
 - That every machine gets the same bits. The proofs are about the source, and not what it's compiled
   to. Checksums of the arithmetic, printing and parsing are run as native code, with and without
   optimizing, as Wasm, and even as JavaScript. The only processor that has been tried is x86-64.
 - The rest of how a number prints: that it has no `+` or padding in front, that it's the closest of
   the shortest decimals, and that JSON holds it as a string.
-- All that's said above of angles and vectors.
+- That `tau` is the number nearest to 2π.
 
 The tests also compare the arithmetic with plain versions on big integers, on ties, edge values and
-random inputs. Those for `log2` and `exp2` use other algorithms, so they'd show a mistake in what
-the claims take a true power to be.
+random inputs. Those for powers and angles use other algorithms, so they'd show a mistake in what
+the claims take a true power or a true angle to be.
