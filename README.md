@@ -79,12 +79,12 @@ fn main() {
 | `rotate(x, y, a)` | (xc - ys, xs + yc), where c is `a.cos()` and s is `a.sin()`. Each part is rounded once, as `mul` rounds | `:overflow` | 64 ns |
 
 The sine never goes down as the angle rises from -0.25 to 0.25. Vectors that point exactly the same
-way have the same heading. The heading of the negative x axis is 0.5, and that of a vector just below
-it can round to -0.5.
+way have the same heading. The heading of the negative x axis is 0.5, and that of a vector just
+below it can round to -0.5.
 
 Mirroring a scene, or turning it by a quarter turn, does just that to every answer, to the bit. So
 neither side of a mirrored map has an edge. Headings may differ by a whole turn, and `min_value` has
-no mirror image, so where `rotate` gives that, the mirrored call overflows.
+no mirror image, so a rotation whose answer would be its negative overflows.
 
 ## What's proved
 These hold for every input. The claims are in sixtyfour.stet, and take Stet's standard library as
