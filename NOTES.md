@@ -16,15 +16,17 @@ A *unit* is 2^-64, the gap between one number and the next.
 7. The same inputs give me the same bits on every machine.
 8. Mirroring my scene, or turning it by a quarter turn, does just that to my answers, to the bit,
    wherever the numbers fit. Headings may differ by a whole turn.
-9. A sine, a cosine or a heading is less than one unit from the true value.
+9. A sine, a cosine or a heading is less than one unit from the true value, whether I give my
+   angle in turns or in degrees.
 10. Adding whole turns to an angle changes no bit of its sine or cosine, and the sine never goes
-    down as the angle rises from -0.25 to 0.25.
+    down as the angle rises from -0.25 to 0.25 turns, or from -90 to 90 degrees.
 11. Vectors that point exactly the same way have the same heading, and only the zero vector has
     none.
 12. A length is the largest number whose square doesn't exceed the exact sum of the squares.
 13. Each part of a rotated vector is worked out exactly from the package's own sine and cosine, and
     is rounded once, as a product is.
 14. The calls on angles and vectors never panic, and rules 2, 6 and 7 cover them too.
+15. If I can write an angle exactly both in degrees and in turns, I get the same bits either way.
 
 ## Other rules
 - Overflow is judged after rounding, so a product that's less than half a unit past the largest
@@ -33,6 +35,6 @@ A *unit* is 2^-64, the gap between one number and the next.
 - Zero divided by zero is `:division_by_zero`, like anything else divided by zero.
 - The square root of a negative number, and log2 of one that isn't positive, are `:out_of_domain`.
 - exp2 never reports underflow. Below -65 its result is zero, which is still within a unit.
-- The exact bits of log2, exp2, a sine, a cosine and a heading are part of the interface, since
-  peers on different versions have to agree. A change to them is a breaking change, even if it's
-  more accurate, or would stop log2 from going down by a unit.
+- The exact bits of log2, exp2, a heading, and a sine or a cosine in turns or in degrees are part of
+  the interface, since peers on different versions have to agree. A change to them is a breaking
+  change, even if it's more accurate, or would stop log2 from going down by a unit.
