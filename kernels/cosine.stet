@@ -34,18 +34,19 @@ pub spec fn recipe(units: Int) -> Int {
   fraction = units.floor_mod(1 << 64)
   from_peak = min(fraction, (1 << 64) - fraction)
   if from_peak <= 1 << 62 {
-    quarter_recipe(from_peak)
+    quarter_recipe(from_peak * 512)
   } else {
-    -quarter_recipe((1 << 63) - from_peak)
+    -quarter_recipe(((1 << 63) - from_peak) * 512)
   }
 }
 
+// This angle counts units of 2^-73 turns, so a step is 2^63 of them.
 spec fn quarter_recipe(angle: Int) -> Int {
   opaque
 
-  require 0 <= angle <= 1 << 62
+  require 0 <= angle <= 1 << 71
 
-  (long_recipe(angle / (1 << 54), angle % (1 << 54) * 512) + (1 << 62)) / (1 << 63)
+  (long_recipe(angle / (1 << 63), angle % (1 << 63)) + (1 << 62)) / (1 << 63)
 }
 
 spec fn long_recipe(step: Int, t: Int) -> Int {
@@ -69,26 +70,27 @@ pub inline fn of(fraction: u64) -> i128 {
   claim result == recipe(fraction) and -(1 << 64) <= result <= 1 << 64
 
   from_peak = min(fraction, 0 -% fraction)
-  size = in_first_quarter(min(from_peak, 2 * quarter_turn - from_peak))
+  angle = min(from_peak, 2 * quarter_turn - from_peak)
+  size = in_first_quarter(Int(angle >> 54), (angle % (1 << 54)) << 9)
   if from_peak > quarter_turn { -size } else { size }
 }
 
-inline fn in_first_quarter(angle: u64) -> i128 {
-  require angle <= quarter_turn
+// Returns the cosine of a whole number of steps and t * 2^-73 turns, in units of 2^-64.
+inline fn in_first_quarter(step: Int, t: u64) -> i128 {
+  spec angle = (step << 63) + t
+
+  require 0 <= step <= 256, t < 1 << 63, step < 256 or t == 0
+
   claim never panics
   claim result == quarter_recipe(angle) and 0 <= result <= 1 << 64
 
-  step = Int(angle >> 54)
   (cosine, sine) = (cosines[step], cosines[256 - step])
-
-  // The part of a step is t * 2^-73 turns.
-  t = (angle % (1 << 54)) << 9
   t_squared = t.mul_high(t)
   versine_t = t_squared.mul_high(versine_terms.at(t_squared))
   sine_t = t.mul_high(sine_terms.at(t_squared))
   proof {
     long_recipe_fits(angle)
-    prove t == angle % (1 << 54) * 512 and step == angle / (1 << 54)
+    prove t == angle % (1 << 63) and step == angle / (1 << 63)
     prove versine_t == versine_recipe(t) and sine_t == sine_recipe(t)
   }
 

@@ -1,7 +1,7 @@
 // Why the cosine never rises in the first half turn. This needs nothing about its accuracy.
 part of cosine
 
-spec fn last_t() -> Int { (1 << 63) - 512 }
+spec fn last_t() -> Int { (1 << 63) - 1 }
 
 // A factor that's large and falls slowly can't outweigh one that's small and rising.
 proof fn product_grows(small: Int, large: Int, next_small: Int, next_large: Int) {
@@ -48,10 +48,10 @@ proof fn falls_between_steps(step: Int) {
 }
 
 proof fn long_recipe_fits(angle: Int) {
-  spec step = angle / (1 << 54)
-  spec t = angle % (1 << 54) * 512
+  spec step = angle / (1 << 63)
+  spec t = angle % (1 << 63)
 
-  require 0 <= angle <= 1 << 62
+  require 0 <= angle <= 1 << 71
 
   claim 0 <= long_recipe(step, t) <= cosines[step].value() <= 1 << 127
 
@@ -60,15 +60,15 @@ proof fn long_recipe_fits(angle: Int) {
 }
 
 proof fn next_is_no_more(angle: Int) {
-  require 0 <= angle < 1 << 62
+  require 0 <= angle < 1 << 71
   claim quarter_recipe(angle + 1) <= quarter_recipe(angle)
 
-  (step, t) = (angle / (1 << 54), angle % (1 << 54) * 512)
-  if t == last_t() { falls_between_steps(step) } else { falls_within_step(step, t, t + 512) }
+  (step, t) = (angle / (1 << 63), angle % (1 << 63))
+  if t == last_t() { falls_between_steps(step) } else { falls_within_step(step, t, t + 1) }
 }
 
 proof fn quarter_never_rises(a: Int, b: Int) {
-  require 0 <= a <= b <= 1 << 62
+  require 0 <= a <= b <= 1 << 71
   decreases b - a
   claim quarter_recipe(b) <= quarter_recipe(a)
 
@@ -82,9 +82,9 @@ pub proof fn recipe_rises_to_peak(a: Int, b: Int) {
   require -(1 << 63) <= a <= b <= 0
   claim recipe(a) <= recipe(b)
 
-  (from_a, from_b) = (-a, -b)
-  quarter_never_rises(min(from_b, 1 << 62), min(from_a, 1 << 62))
-  quarter_never_rises(min((1 << 63) - from_a, 1 << 62), min((1 << 63) - from_b, 1 << 62))
+  (from_a, from_b) = (-a * 512, -b * 512)
+  quarter_never_rises(min(from_b, 1 << 71), min(from_a, 1 << 71))
+  quarter_never_rises(min((1 << 72) - from_a, 1 << 71), min((1 << 72) - from_b, 1 << 71))
 }
 
 // The two halves of the fold agree where they meet, so half a turn always negates a cosine.
@@ -92,5 +92,5 @@ pub proof fn recipe_is_symmetric(units: Int) {
   claim recipe(-units) == recipe(units)
   claim recipe(units + (1 << 63)) == -recipe(units)
 
-  prove quarter_recipe(1 << 62) == 0
+  prove quarter_recipe(1 << 71) == 0
 }

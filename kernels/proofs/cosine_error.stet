@@ -172,14 +172,14 @@ proof fn quarter_is_near(angle: Int) {
 
   require 0 <= angle <= 1 << 62
 
-  claim is_witness(point, quarter_recipe(angle), angle, 10 << 182)
+  claim is_witness(point, quarter_recipe(angle * 512), angle, 10 << 182)
 
   (step, t) = (angle / (1 << 54), angle % (1 << 54) * 512)
   exact_point_is_near(step, t)
   entry_is_on_circle(step)
   curve_is_on_circle(t)
   product_is_on_circle(entry(step), curve().point_at(t))
-  long_recipe_fits(angle)
+  long_recipe_fits(angle * 512)
   long_recipe_is_near(step, t)
 }
 
@@ -226,5 +226,5 @@ pub proof fn recipe_is_near(units: Int) {
   point = exact_point(angle / (1 << 54), angle % (1 << 54) * 512)
   quarter_is_near(angle)
   whole = units.floor_div(1 << 64) + Int(is_below)
-  witness_unfolds(point, quarter_recipe(angle), angle, is_left, is_below, whole)
+  witness_unfolds(point, quarter_recipe(angle * 512), angle, is_left, is_below, whole)
 }
