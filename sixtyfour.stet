@@ -358,6 +358,29 @@ pub proof fn sine_and_cosine_turn(angle: Fixed, turned: Fixed) {
   cosine.recipe_is_symmetric(angle.units - (1 << 62))
 }
 
+// Returns the sine of this many degrees, to within one unit. It never decreases from -90 to 90.
+pub fn Fixed.sin_degrees(self) -> Fixed {
+  claim never allocates
+  claim never frees
+  claim never panics
+  claim result.units == cosine.degrees_recipe(@units - (90 << 64))
+  claim -one.units <= result.units <= one.units
+
+  // Whole turns come off first, so that the least numbers have room to lose 90.
+  Fixed { units: cosine.of_degrees(@floor() % 360 - 90, u64.wrap(@units)) }
+}
+
+// Returns the cosine of this many degrees, to within one unit.
+pub fn Fixed.cos_degrees(self) -> Fixed {
+  claim never allocates
+  claim never frees
+  claim never panics
+  claim result.units == cosine.degrees_recipe(@units)
+  claim -one.units <= result.units <= one.units
+
+  Fixed { units: cosine.of_degrees(@floor(), u64.wrap(@units)) }
+}
+
 // Returns the angle at which (x, y) points, from -0.5 to 0.5 turns, to within one unit. Vectors
 // that point exactly the same way get the same bits.
 pub fn heading(x: Fixed, y: Fixed) -> Fixed fails MathError {

@@ -30,6 +30,8 @@ fn main() {
   var triples = List<(Fixed, Fixed, Fixed)>()
   for (x, y) in pairs { triples.push((x, y, any_number(edit rng, 5))) }
 
+  degrees = List.filled_by(input_count, _ => any_number(edit rng, 10))
+
   report = timing.run((edit bench) => {
     bench.time("add", timing.inputs(pairs), ((a, b)) => a.add(b))
     bench.time("mul", timing.inputs(pairs), ((a, b)) => a.mul(b))
@@ -43,6 +45,8 @@ fn main() {
     bench.time("length of 2", timing.inputs(pairs), ((x, y)) => length(x, y))
     bench.time("length of 3", timing.inputs(triples), ((x, y, z)) => length(x, y, z))
     bench.time("rotate", timing.inputs(triples), ((x, y, angle)) => rotate(x, y, angle))
+    bench.time("sin_degrees", timing.inputs(degrees), x => x.sin_degrees())
+    bench.time("cos_degrees", timing.inputs(degrees), x => x.cos_degrees())
   })
 
   Console.print(report.text())

@@ -1,4 +1,4 @@
-// The cosine of a fraction of a turn. The sine is the same function, a quarter turn later.
+// The cosine of an angle in turns or in degrees. The sine is the same, a quarter turn later.
 //
 // Every angle is folded into the first quarter turn, which makes the symmetries exact. There it's a
 // whole number of steps, a, and a part of one, t. Then cos(a + t) is
@@ -21,6 +21,10 @@ import ./turns { Curve, Vector, is_beside_circle, is_near_cosine, vector }
 
 pub const quarter_turn: u64 = 1 << 62
 
+// One degree, and one of the table's 1024 steps to a turn, in units of 2^-64 degrees.
+const degree: i128 = 1 << 64
+const step_in_degrees: u64 = 45 << 57
+
 // Entry i is the cosine of i / 1024 of a turn, in units of 2^-127. Entry 256 - i is its sine.
 const cosines: [U128; 257] = cosine_table()
 
@@ -37,6 +41,17 @@ pub spec fn recipe(units: Int) -> Int {
     quarter_recipe(from_peak * 512)
   } else {
     -quarter_recipe(((1 << 63) - from_peak) * 512)
+  }
+}
+
+// The same, for units of 2^-64 degrees.
+pub spec fn degrees_recipe(units: Int) -> Int {
+  in_turn = units.floor_mod(360 << 64)
+  from_peak = min(in_turn, (360 << 64) - in_turn)
+  if from_peak <= 90 << 64 {
+    quarter_recipe(from_peak * 512 / 360)
+  } else {
+    -quarter_recipe(((180 << 64) - from_peak) * 512 / 360)
   }
 }
 
@@ -73,6 +88,25 @@ pub inline fn of(fraction: u64) -> i128 {
   angle = min(from_peak, 2 * quarter_turn - from_peak)
   size = in_first_quarter(Int(angle >> 54), (angle % (1 << 54)) << 9)
   if from_peak > quarter_turn { -size } else { size }
+}
+
+// Returns the cosine of whole + fraction * 2^-64 degrees, in units of 2^-64.
+//
+// Rounding the angle to 2^-64 turns and calling `of` would put a cosine over three units off. So
+// it's cut to 2^-73 turns, and only after it's folded, which keeps the symmetries exact.
+pub inline fn of_degrees(whole: Int, fraction: u64) -> i128 {
+  claim never panics
+  claim result == degrees_recipe(whole * (1 << 64) + fraction) and -(1 << 64) <= result <= 1 << 64
+
+  in_turn = i128(whole.floor_mod(360)) * degree + fraction
+  from_peak = min(in_turn, 360 * degree - in_turn)
+  angle = min(from_peak, 180 * degree - from_peak)
+
+  // This is angle * 512 / 360, or angle * 64 / 45, in parts that need no division of two words.
+  step = Int(angle >> 57) / 45
+  rest = u64(angle - i128(step) * step_in_degrees)
+  size = in_first_quarter(step, rest / 45 * 64 + rest % 45 * 64 / 45)
+  if from_peak > 90 * degree { -size } else { size }
 }
 
 // Returns the cosine of a whole number of steps and t * 2^-73 turns, in units of 2^-64.

@@ -107,13 +107,16 @@ fn Vector.times(self, other: Vector) -> Vector {
   }
 }
 
+// The models count an angle in units of 2^-angle_places turns.
+const angle_places = 64 + extra_bits
+
 // Entry k is the point on the unit circle at 2^-(k + 1) turns, from the formulas for half an angle.
 const halved_turns: List<Vector> = repeated_halves()
 
 fn repeated_halves() -> List<Vector> {
   radius = Integer.from_int(1).shl(places)
   var points = List<Vector>(), point = Vector { x: radius.neg(), y: Integer.from_int(0) }
-  for _ in 0..64 + extra_bits {
+  for _ in 0..angle_places {
     points.push(point)
     point = Vector {
       x: radius.add(point.x).magnitude.shl(places - 1).sqrt().to_integer(),
@@ -126,9 +129,20 @@ fn repeated_halves() -> List<Vector> {
 
 // Returns how far the worse answer is from the truth, in thousandths of a unit, rounded up.
 pub fn circle_error(angle: Fixed, cosine: Fixed, sine: Fixed) -> Int {
+  point_error(units(angle).shl(extra_bits), cosine, sine)
+}
+
+// The same, for an angle in degrees.
+pub fn circle_error_degrees(degrees: Fixed, cosine: Fixed, sine: Fixed) -> Int {
+  angle = units(degrees).shl(extra_bits).div_rounded(Integer.from_int(360), :half_even)
+  point_error(angle else panic("360 isn't zero"), cosine, sine)
+}
+
+fn point_error(angle: Integer, cosine: Fixed, sine: Fixed) -> Int {
+  fraction = angle.sub(angle.shr(angle_places).shl(angle_places)).magnitude
   var point = Vector { x: Integer.from_int(1).shl(places), y: Integer.from_int(0) }
-  for k in 0..64 {
-    if ((angle.units >> (63 - k)) & 1) == 1 { point = point.times(halved_turns[k]) }
+  for k, turn in halved_turns {
+    if fraction.has_bit(angle_places - 1 - k) { point = point.times(turn) }
   }
 
   shift = places - 64 - extra_bits
