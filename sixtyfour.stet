@@ -449,15 +449,14 @@ pub proof fn length_ignores_order_and_signs(x: Fixed, y: Fixed, z: Fixed) {
 }
 
 // The parts of a rotated vector before they're rounded, in units of 2^-128.
-spec fn exact_rotation(x: Fixed, y: Fixed, angle: Fixed) -> (Int, Int) {
-  (c, s) = (angle.cos().units, angle.sin().units)
-  (x.units * c - y.units * s, x.units * s + y.units * c)
+spec fn exact_rotation(x: Fixed, y: Fixed, c: Fixed, s: Fixed) -> (Int, Int) {
+  (x.units * c.units - y.units * s.units, x.units * s.units + y.units * c.units)
 }
 
 // Returns (x, y) turned about the origin by this many turns. Each part is worked out exactly from
 // the angle's `cos` and `sin`, and is then rounded as a product is.
 pub fn rotate(x: Fixed, y: Fixed, angle: Fixed) -> (Fixed, Fixed) fails MathError {
-  spec exact = exact_rotation(x, y, angle)
+  spec exact = exact_rotation(x, y, angle.cos(), angle.sin())
 
   claim never allocates
   claim never frees
@@ -470,9 +469,34 @@ pub fn rotate(x: Fixed, y: Fixed, angle: Fixed) -> (Fixed, Fixed) fails MathErro
     fails :overflow
   }
 
-  (c, s) = (angle.cos().units, angle.sin().units)
-  new_x = products.nearest_sum(x.units, c, y.units, -s) else fail :overflow
-  new_y = products.nearest_sum(x.units, s, y.units, c) else fail :overflow
+  rotate_with(x, y, angle.cos(), angle.sin())
+}
+
+// Returns (x, y) turned about the origin by this many degrees. It's `rotate`, with the angle's
+// `cos_degrees` and `sin_degrees`.
+pub fn rotate_degrees(x: Fixed, y: Fixed, degrees: Fixed) -> (Fixed, Fixed) fails MathError {
+  spec exact = exact_rotation(x, y, degrees.cos_degrees(), degrees.sin_degrees())
+
+  claim never allocates
+  claim never frees
+  claim never panics
+  claim if nearest_fits(exact.0, 1 << 64) and nearest_fits(exact.1, 1 << 64) {
+    succeeds
+      and is_nearest(result.0.units, exact.0, 1 << 64)
+      and is_nearest(result.1.units, exact.1, 1 << 64)
+  } else {
+    fails :overflow
+  }
+
+  rotate_with(x, y, degrees.cos_degrees(), degrees.sin_degrees())
+}
+
+// Rotates by the angle whose cosine is c and whose sine is s.
+inline fn rotate_with(x: Fixed, y: Fixed, c: Fixed, s: Fixed) -> (Fixed, Fixed) fails MathError {
+  proved require -one.units <= c.units <= one.units, -one.units <= s.units <= one.units
+
+  new_x = products.nearest_sum(x.units, c.units, y.units, -s.units) else fail :overflow
+  new_y = products.nearest_sum(x.units, s.units, y.units, c.units) else fail :overflow
   (Fixed { units: new_x }, Fixed { units: new_y })
 }
 
@@ -486,8 +510,8 @@ pub proof fn rotation_mirrors(x: Fixed, y: Fixed, angle: Fixed, minus_y: Fixed, 
   sine_and_cosine_mirror(angle, mirrored)
   if rotate(x, y, angle) returns answer and answer.1 != min_value {
     // The exact parts mirror, and rounding keeps that.
-    exact = exact_rotation(x, y, angle)
-    prove exact_rotation(x, minus_y, mirrored) == (exact.0, -exact.1)
+    exact = exact_rotation(x, y, angle.cos(), angle.sin())
+    prove exact_rotation(x, minus_y, mirrored.cos(), mirrored.sin()) == (exact.0, -exact.1)
     rounding_mirrors(answer.1.units, exact.1)
     nearest_is_rotation(x, minus_y, mirrored, answer.0, answer.1.neg())
   }
@@ -501,8 +525,8 @@ pub proof fn rotation_turns_with_vector(x: Fixed, y: Fixed, angle: Fixed, minus_
 
   if rotate(x, y, angle) returns answer and answer.1 != min_value {
     // The exact parts turn, and rounding keeps that.
-    exact = exact_rotation(x, y, angle)
-    prove exact_rotation(minus_y, x, angle) == (-exact.1, exact.0)
+    exact = exact_rotation(x, y, angle.cos(), angle.sin())
+    prove exact_rotation(minus_y, x, angle.cos(), angle.sin()) == (-exact.1, exact.0)
     rounding_mirrors(answer.1.units, exact.1)
     nearest_is_rotation(minus_y, x, angle, answer.1.neg(), answer.0)
   }
@@ -517,8 +541,8 @@ pub proof fn rotation_turns_with_angle(x: Fixed, y: Fixed, angle: Fixed, turned:
   sine_and_cosine_turn(angle, turned)
   if rotate(x, y, angle) returns answer and answer.1 != min_value {
     // The exact parts turn, and rounding keeps that.
-    exact = exact_rotation(x, y, angle)
-    prove exact_rotation(x, y, turned) == (-exact.1, exact.0)
+    exact = exact_rotation(x, y, angle.cos(), angle.sin())
+    prove exact_rotation(x, y, turned.cos(), turned.sin()) == (-exact.1, exact.0)
     rounding_mirrors(answer.1.units, exact.1)
     nearest_is_rotation(x, y, turned, answer.1.neg(), answer.0)
   }

@@ -1,6 +1,6 @@
 // Times each operation on random inputs of mixed signs and sizes.
 import random { Rng }
-import sixtyfour { Fixed, heading, length, rotate }
+import sixtyfour { Fixed, heading, length, rotate, rotate_degrees }
 import u128 { U128 }
 import extra/timing
 
@@ -31,6 +31,7 @@ fn main() {
   for (x, y) in pairs { triples.push((x, y, any_number(edit rng, 5))) }
 
   degrees = List.filled_by(input_count, _ => any_number(edit rng, 10))
+  degree_triples = List.filled_by(input_count, i => (pairs[i].0, pairs[i].1, degrees[i]))
 
   report = timing.run((edit bench) => {
     bench.time("add", timing.inputs(pairs), ((a, b)) => a.add(b))
@@ -47,6 +48,9 @@ fn main() {
     bench.time("rotate", timing.inputs(triples), ((x, y, angle)) => rotate(x, y, angle))
     bench.time("sin_degrees", timing.inputs(degrees), x => x.sin_degrees())
     bench.time("cos_degrees", timing.inputs(degrees), x => x.cos_degrees())
+    bench.time("rotate_degrees", timing.inputs(degree_triples), ((x, y, angle)) => {
+      rotate_degrees(x, y, angle)
+    })
   })
 
   Console.print(report.text())

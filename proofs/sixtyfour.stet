@@ -15,7 +15,7 @@ proof fn rounding_mirrors(units: Int, n: Int) {
 
 // Only one number is nearest, so a pair that's nearest to the exact rotation is `rotate`'s answer.
 proof fn nearest_is_rotation(x: Fixed, y: Fixed, angle: Fixed, new_x: Fixed, new_y: Fixed) {
-  spec exact = exact_rotation(x, y, angle)
+  spec exact = exact_rotation(x, y, angle.cos(), angle.sin())
 
   require is_nearest(new_x.units, exact.0, 1 << 64), is_nearest(new_y.units, exact.1, 1 << 64)
 
