@@ -113,7 +113,7 @@ pub inline fn of_degrees(whole: Int, fraction: u64) -> i128 {
 inline fn in_first_quarter(step: Int, t: u64) -> i128 {
   spec angle = (step << 63) + t
 
-  require 0 <= step <= 256, t < 1 << 63, step < 256 or t == 0
+  proved require 0 <= step <= 256, t < 1 << 63, step < 256 or t == 0
 
   claim never panics
   claim result == quarter_recipe(angle) and 0 <= result <= 1 << 64
