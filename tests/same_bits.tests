@@ -2,7 +2,7 @@
 // to them could pass every other test and still split two peers that run different builds. These
 // checksums pin the bits. Changing one is a breaking change for users.
 import random
-import sixtyfour { Fixed, MathError, heading, length, one, rotate }
+import sixtyfour { Fixed, MathError, heading, length, one, rotate, rotate_degrees }
 import u128 { U128 }
 import ./samples
 
@@ -111,4 +111,20 @@ test "every machine gets the same headings, lengths and rotations" {
   expect headings == 0xc49d_69fc_f4a2_2ced
   expect lengths == 0xa103_6036_b3d9_acfb
   expect rotations == 0xad33_f983_dc47_75b3
+}
+
+test "sines and cosines of degrees keep their bits in every table step" {
+  expect sweep_checksum(word => number(word % 360, word).sin_degrees()) == 0x985b_7d62_e28e_6c48
+  expect sweep_checksum(word => number(word % 360, word).cos_degrees()) == 0x9f03_e54b_f292_7837
+}
+
+test "every machine gets the same rotations by degrees" {
+  var rotations: u64 = 0
+  for i in 1..5000 {
+    (x, y, degrees) = (spread(i), spread(i + 128), spread(i + 1))
+    (new_x, new_y) = rotate_degrees(x, y, degrees) catch :overflow { continue }
+    rotations = mixed(mixed(rotations, new_x.bits()), new_y.bits())
+  }
+
+  expect rotations == 0x17b6_e16a_523b_70db
 }
