@@ -367,7 +367,9 @@ pub fn Fixed.sin_degrees(self) -> Fixed {
   claim -one.units <= result.units <= one.units
 
   // Whole turns come off first, so that the least numbers have room to lose 90.
-  Fixed { units: cosine.of_degrees(@floor() % 360 - 90, u64.wrap(@units)) }
+  (whole, fraction) = (@floor() % 360 - 90, u64.wrap(@units))
+  proof cosine.degrees_recipe_repeats(whole * (1 << 64) + fraction, @units - (90 << 64))
+  Fixed { units: cosine.of_degrees(whole, fraction) }
 }
 
 // Returns the cosine of this many degrees, to within one unit.
@@ -379,6 +381,54 @@ pub fn Fixed.cos_degrees(self) -> Fixed {
   claim -one.units <= result.units <= one.units
 
   Fixed { units: cosine.of_degrees(@floor(), u64.wrap(@units)) }
+}
+
+pub proof fn degrees_agree_with_turns(degrees: Fixed, angle: Fixed) {
+  require degrees.units == 360 * angle.units
+  claim degrees.sin_degrees() == angle.sin() and degrees.cos_degrees() == angle.cos()
+
+  cosine.recipes_agree(angle.units)
+  cosine.recipes_agree(angle.units - (1 << 62))
+}
+
+pub proof fn sine_of_degrees_never_decreases(a: Fixed, b: Fixed) {
+  require -(90 << 64) <= a.units <= b.units <= 90 << 64
+  claim a.sin_degrees() <= b.sin_degrees()
+
+  cosine.degrees_recipe_rises_to_peak(a.units - (90 << 64), b.units - (90 << 64))
+}
+
+// Whether two counts of units of a degree are the same angle, give or take whole turns.
+spec fn is_same_in_degrees(a: Int, b: Int) -> Bool { (a - b).floor_mod(360 << 64) == 0 }
+
+pub proof fn whole_turns_change_nothing_in_degrees(a: Fixed, b: Fixed) {
+  require is_same_in_degrees(a.units, b.units)
+  claim a.sin_degrees() == b.sin_degrees() and a.cos_degrees() == b.cos_degrees()
+
+  cosine.degrees_recipe_repeats(a.units, b.units)
+  cosine.degrees_recipe_repeats(a.units - (90 << 64), b.units - (90 << 64))
+}
+
+pub proof fn sine_and_cosine_mirror_in_degrees(degrees: Fixed, mirrored: Fixed) {
+  require is_same_in_degrees(mirrored.units, -degrees.units)
+  claim mirrored.sin_degrees().units == -degrees.sin_degrees().units
+  claim mirrored.cos_degrees() == degrees.cos_degrees()
+
+  cosine.degrees_recipe_repeats(mirrored.units, -degrees.units)
+  cosine.degrees_recipe_repeats(mirrored.units - (90 << 64), -degrees.units - (90 << 64))
+  cosine.degrees_recipe_is_symmetric(degrees.units)
+  cosine.degrees_recipe_is_symmetric(degrees.units - (90 << 64))
+  cosine.degrees_recipe_is_symmetric(degrees.units + (90 << 64))
+}
+
+pub proof fn sine_and_cosine_turn_in_degrees(degrees: Fixed, turned: Fixed) {
+  require is_same_in_degrees(turned.units, degrees.units + (90 << 64))
+  claim turned.sin_degrees() == degrees.cos_degrees()
+  claim turned.cos_degrees().units == -degrees.sin_degrees().units
+
+  cosine.degrees_recipe_repeats(turned.units, degrees.units + (90 << 64))
+  cosine.degrees_recipe_repeats(turned.units - (90 << 64), degrees.units)
+  cosine.degrees_recipe_is_symmetric(degrees.units - (90 << 64))
 }
 
 // Returns the angle at which (x, y) points, from -0.5 to 0.5 turns, to within one unit. Vectors

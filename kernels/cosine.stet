@@ -86,7 +86,9 @@ pub inline fn of(fraction: u64) -> i128 {
 
   from_peak = min(fraction, 0 -% fraction)
   angle = min(from_peak, 2 * quarter_turn - from_peak)
-  size = in_first_quarter(Int(angle >> 54), (angle % (1 << 54)) << 9)
+  (step, t) = (Int(angle >> 54), (angle % (1 << 54)) << 9)
+  prove step * (1 << 63) + t == angle * 512
+  size = in_first_quarter(step, t)
   if from_peak > quarter_turn { -size } else { size }
 }
 
@@ -105,13 +107,16 @@ pub inline fn of_degrees(whole: Int, fraction: u64) -> i128 {
   // This is angle * 512 / 360, or angle * 64 / 45, in parts that need no division of two words.
   step = Int(angle >> 57) / 45
   rest = u64(angle - i128(step) * step_in_degrees)
-  size = in_first_quarter(step, rest / 45 * 64 + rest % 45 * 64 / 45)
+  t = rest / 45 * 64 + rest % 45 * 64 / 45
+  prove in_turn == (whole * (1 << 64) + fraction).floor_mod(360 << 64)
+  prove step * (1 << 63) + t == angle * 512 / 360
+  size = in_first_quarter(step, t)
   if from_peak > 90 * degree { -size } else { size }
 }
 
 // Returns the cosine of a whole number of steps and t * 2^-73 turns, in units of 2^-64.
 inline fn in_first_quarter(step: Int, t: u64) -> i128 {
-  spec angle = (step << 63) + t
+  spec angle = step * (1 << 63) + t
 
   proved require 0 <= step <= 256, t < 1 << 63, step < 256 or t == 0
 

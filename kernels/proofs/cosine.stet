@@ -94,3 +94,32 @@ pub proof fn recipe_is_symmetric(units: Int) {
 
   prove quarter_recipe(1 << 71) == 0
 }
+
+pub proof fn degrees_recipe_rises_to_peak(a: Int, b: Int) {
+  require -(180 << 64) <= a <= b <= 0
+  claim degrees_recipe(a) <= degrees_recipe(b)
+
+  (right, straight) = (90 << 64, 180 << 64)
+  quarter_never_rises(min(-b, right) * 512 / 360, min(-a, right) * 512 / 360)
+  quarter_never_rises(min(straight + a, right) * 512 / 360, min(straight + b, right) * 512 / 360)
+}
+
+pub proof fn degrees_recipe_is_symmetric(units: Int) {
+  claim degrees_recipe(-units) == degrees_recipe(units)
+  claim degrees_recipe(units + (180 << 64)) == -degrees_recipe(units)
+
+  prove quarter_recipe(1 << 71) == 0
+}
+
+pub proof fn degrees_recipe_repeats(a: Int, b: Int) {
+  require (a - b).floor_mod(360 << 64) == 0
+  claim degrees_recipe(a) == degrees_recipe(b)
+
+  prove a.floor_mod(360 << 64) == b.floor_mod(360 << 64)
+}
+
+pub proof fn recipes_agree(units: Int) {
+  claim degrees_recipe(360 * units) == recipe(units)
+
+  prove (360 * units).floor_mod(360 << 64) == 360 * units.floor_mod(1 << 64)
+}
