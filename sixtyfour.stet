@@ -19,7 +19,7 @@ import ./kernels/products
 import ./kernels/quotient
 import ./kernels/root
 import ./kernels/rounding { is_nearest, nearest_fits }
-import ./kernels/turns { is_near_cosine, is_near_heading }
+import ./kernels/turns { is_near_cosine, is_near_cosine_of_degrees, is_near_heading }
 
 // A signed number from -2^63 to just below 2^63, counted in units of 2^-64. The count is an i128
 // and not a U128 so that `<` puts the negative numbers first.
@@ -366,6 +366,11 @@ pub fn Fixed.sin_degrees(self) -> Fixed {
   claim result.units == cosine.degrees_recipe(@units - (90 << 64))
   claim -one.units <= result.units <= one.units
 
+  // It's at most 0.8 of a unit from the true sine, which is the cosine of 90 degrees less.
+  claim is_near_cosine_of_degrees(result.units, @units - (90 << 64))
+
+  proof cosine.degrees_recipe_is_near(@units - (90 << 64))
+
   // Whole turns come off first, so that the least numbers have room to lose 90.
   (whole, fraction) = (@floor() % 360 - 90, u64.wrap(@units))
   proof cosine.degrees_recipe_repeats(whole * (1 << 64) + fraction, @units - (90 << 64))
@@ -380,6 +385,10 @@ pub fn Fixed.cos_degrees(self) -> Fixed {
   claim result.units == cosine.degrees_recipe(@units)
   claim -one.units <= result.units <= one.units
 
+  // It's at most 0.8 of a unit from the true cosine.
+  claim is_near_cosine_of_degrees(result.units, @units)
+
+  proof cosine.degrees_recipe_is_near(@units)
   Fixed { units: cosine.of_degrees(@floor(), u64.wrap(@units)) }
 }
 

@@ -17,7 +17,7 @@ import ./cubic { Cubic }
 import ./proofs/bounds { is_near, product_is_bounded }
 import ./proofs/polynomials
 import ./series
-import ./turns { Curve, Vector, is_beside_circle, is_near_cosine, vector }
+import ./turns { Curve, Vector, is_beside_circle, vector }
 
 pub const quarter_turn: u64 = 1 << 62
 

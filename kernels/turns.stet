@@ -50,17 +50,26 @@ pub spec fn is_near_heading(heading: Int, x: Int, y: Int) -> Bool {
 
 // Whether a cosine is within 0.8 of a unit of the true cosine of the angle. Both are in units.
 pub spec fn is_near_cosine(cosine: Int, angle: Int) -> Bool {
+  is_near_cosine_of_ticks(cosine, angle << 192)
+}
+
+// The same, for units of a degree. Cutting the angle to whole ticks moves it by under 2^-192 units.
+pub spec fn is_near_cosine_of_degrees(cosine: Int, degrees: Int) -> Bool {
+  is_near_cosine_of_ticks(cosine, (degrees << 192).floor_div(360))
+}
+
+pub spec fn is_near_cosine_of_ticks(cosine: Int, angle: Int) -> Bool {
   any point: Vector {
     is_beside_circle(point, angle) and is_near(point.x, cosine * grid(), grid() * 6 / 10)
   }
 }
 
-// Whether the point is within 0.2 of a unit of the place on the unit circle at this angle. It may
-// be 1 / 16 of a unit off the circle, and 1 / 64 off in angle, which is an arc of under 0.1.
+// Whether the point is within 0.2 of a unit of the place on the unit circle at this many ticks. It
+// may be 1 / 16 of a unit off the circle, and 1 / 64 off in angle, which is an arc of under 0.1.
 pub spec fn is_beside_circle(point: Vector, angle: Int) -> Bool {
   radius = grid() << 64
   square(radius - grid() / 16) <= point.norm() <= square(radius + grid() / 16)
-    and point.points_at(angle << 192, (1 << 192) / 64)
+    and point.points_at(angle, (1 << 192) / 64)
 }
 
 // Those points are on a grid that has this many steps to a unit.

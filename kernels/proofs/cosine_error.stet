@@ -160,30 +160,32 @@ proof fn long_recipe_is_near(step: Int, t: Int) {
   term_loses_little(start.y, sine_recipe(t), part.y, 1 << 519, 4)
 }
 
-// Whether a point in units of 2^-716 is close enough to show that a cosine is right.
+// Whether a point in units of 2^-716 is close enough to show that a cosine is right. The angle and
+// the gap are in ticks.
 spec fn is_witness(point: Vector, cosine: Int, angle: Int, gap: Int) -> Bool {
   is_near(point.norm(), 1 << 1432, 1 << 1363)
-    and point.points_at(angle << 192, gap)
+    and point.points_at(angle, gap)
     and is_near(point.x, cosine << 652, 38 << 646)
 }
 
 proof fn quarter_is_near(angle: Int) {
-  spec point = exact_point(angle / (1 << 54), angle % (1 << 54) * 512)
+  spec point = exact_point(angle / (1 << 63), angle % (1 << 63))
 
-  require 0 <= angle <= 1 << 62
+  require 0 <= angle <= 1 << 71
 
-  claim is_witness(point, quarter_recipe(angle * 512), angle, 10 << 182)
+  claim is_witness(point, quarter_recipe(angle), angle << 183, 10 << 182)
 
-  (step, t) = (angle / (1 << 54), angle % (1 << 54) * 512)
+  (step, t) = (angle / (1 << 63), angle % (1 << 63))
   exact_point_is_near(step, t)
   entry_is_on_circle(step)
   curve_is_on_circle(t)
   product_is_on_circle(entry(step), curve().point_at(t))
-  long_recipe_fits(angle * 512)
+  long_recipe_fits(angle)
   long_recipe_is_near(step, t)
 }
 
-// A witness for one angle gives one for its mirror images, and for any whole turns more.
+// A witness for one angle gives one for its mirror images, and for any whole turns more. It also
+// serves for a `target` that's up to 2^-73 turns from those, as an angle in degrees may be.
 proof fn witness_unfolds(
   point: Vector,
   cosine: Int,
@@ -191,40 +193,57 @@ proof fn witness_unfolds(
   is_left: Bool,
   is_below: Bool,
   whole: Int,
+  target: Int,
 ) {
-  spec upper = if is_left { (1 << 63) - angle } else { angle }
-  spec unfolded = (whole << 64) + if is_below { -upper } else { upper }
+  spec upper = if is_left { (1 << 255) - angle } else { angle }
+  spec unfolded = whole * (1 << 256) + if is_below { -upper } else { upper }
 
-  require is_witness(point, cosine, angle, 10 << 182)
+  require is_witness(point, cosine, angle, 10 << 182), is_near(unfolded, target, 1 << 183)
 
-  claim is_near_cosine(if is_left { -cosine } else { cosine }, unfolded)
+  claim turns.is_near_cosine_of_ticks(if is_left { -cosine } else { cosine }, target)
 
   x = if is_left { -point.x } else { point.x }
   image = vector(x, if is_below { -point.y } else { point.y })
   upper_gap = (10 << 182) + 2 * Int(is_left)
-  turns.mirrors_subtract(point, angle << 192, 10 << 182)
-  turns.mirrors_subtract(vector(x, point.y), upper << 192, upper_gap)
+  turns.mirrors_subtract(point, angle, 10 << 182)
+  turns.mirrors_subtract(vector(x, point.y), upper, upper_gap)
   gap = upper_gap + Int(is_below)
-  turns.whole_turns_add(image, (if is_below { -upper } else { upper }) << 192, gap, whole)
-  witness_is_enough(image, if is_left { -cosine } else { cosine }, unfolded)
+  turns.whole_turns_add(image, if is_below { -upper } else { upper }, gap, whole)
+  turns.gap_widens(image, unfolded, gap, target, 1 << 186)
+  witness_is_enough(image, if is_left { -cosine } else { cosine }, target)
 }
 
 proof fn witness_is_enough(point: Vector, cosine: Int, angle: Int) {
   require is_witness(point, cosine, angle, 1 << 186)
-  claim is_near_cosine(cosine, angle)
+  claim turns.is_near_cosine_of_ticks(cosine, angle)
 
   prove is_beside_circle(point, angle)
 }
 
 pub proof fn recipe_is_near(units: Int) {
-  claim is_near_cosine(recipe(units), units)
+  claim turns.is_near_cosine(recipe(units), units)
 
   fraction = units.floor_mod(1 << 64)
   from_peak = min(fraction, (1 << 64) - fraction)
   (is_left, is_below) = (from_peak > 1 << 62, fraction > 1 << 63)
-  angle = if is_left { (1 << 63) - from_peak } else { from_peak }
-  point = exact_point(angle / (1 << 54), angle % (1 << 54) * 512)
+  angle = (if is_left { (1 << 63) - from_peak } else { from_peak }) * 512
+  point = exact_point(angle / (1 << 63), angle % (1 << 63))
   quarter_is_near(angle)
   whole = units.floor_div(1 << 64) + Int(is_below)
-  witness_unfolds(point, quarter_recipe(angle * 512), angle, is_left, is_below, whole)
+  target = units << 192
+  witness_unfolds(point, quarter_recipe(angle), angle << 183, is_left, is_below, whole, target)
+}
+
+pub proof fn degrees_recipe_is_near(units: Int) {
+  claim turns.is_near_cosine_of_degrees(degrees_recipe(units), units)
+
+  in_turn = units.floor_mod(360 << 64)
+  from_peak = min(in_turn, (360 << 64) - in_turn)
+  (is_left, is_below) = (from_peak > 90 << 64, in_turn > 180 << 64)
+  angle = (if is_left { (180 << 64) - from_peak } else { from_peak }) * 512 / 360
+  point = exact_point(angle / (1 << 63), angle % (1 << 63))
+  quarter_is_near(angle)
+  whole = units.floor_div(360 << 64) + Int(is_below)
+  target = (units << 192).floor_div(360)
+  witness_unfolds(point, quarter_recipe(angle), angle << 183, is_left, is_below, whole, target)
 }
