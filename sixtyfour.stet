@@ -550,16 +550,37 @@ pub fn rotate_degrees(x: Fixed, y: Fixed, degrees: Fixed) -> (Fixed, Fixed) fail
   rotate_with(x, y, degrees.cos_degrees(), degrees.sin_degrees())
 }
 
+spec fn is_within_one(x: Fixed) -> Bool { -one.units <= x.units <= one.units }
+
 // Rotates by the angle whose cosine is c and whose sine is s.
 inline fn rotate_with(x: Fixed, y: Fixed, c: Fixed, s: Fixed) -> (Fixed, Fixed) fails MathError {
-  proved require -one.units <= c.units <= one.units, -one.units <= s.units <= one.units
+  spec exact = exact_rotation(x, y, c, s)
+
+  proved require is_within_one(c), is_within_one(s)
+
+  claim if nearest_fits(exact.0, 1 << 64) and nearest_fits(exact.1, 1 << 64) {
+    succeeds
+      and is_nearest(result.0.units, exact.0, 1 << 64)
+      and is_nearest(result.1.units, exact.1, 1 << 64)
+  } else {
+    fails :overflow
+  }
 
   new_x = products.nearest_sum(x.units, c.units, y.units, -s.units) else fail :overflow
   new_y = products.nearest_sum(x.units, s.units, y.units, c.units) else fail :overflow
   (Fixed { units: new_x }, Fixed { units: new_y })
 }
 
-// These three leave out an answer of `min_value`, since its negative doesn't fit.
+// This covers an overflow too, since that's the only way in which either can fail.
+pub proof fn rotation_in_degrees_agrees(x: Fixed, y: Fixed, degrees: Fixed, angle: Fixed) {
+  require degrees.units == 360 * angle.units
+  claim if rotate(x, y, angle) returns answer { rotate_degrees(x, y, degrees) == answer }
+  claim if rotate_degrees(x, y, degrees) returns answer { rotate(x, y, angle) == answer }
+
+  degrees_agree_with_turns(degrees, angle)
+}
+
+// These six leave out an answer of `min_value`, since its negative doesn't fit.
 pub proof fn rotation_mirrors(x: Fixed, y: Fixed, angle: Fixed, minus_y: Fixed, mirrored: Fixed) {
   require minus_y.units == -y.units, is_same_angle(mirrored.units, -angle.units)
   claim if rotate(x, y, angle) returns answer and answer.1 != min_value {
@@ -567,13 +588,7 @@ pub proof fn rotation_mirrors(x: Fixed, y: Fixed, angle: Fixed, minus_y: Fixed, 
   }
 
   sine_and_cosine_mirror(angle, mirrored)
-  if rotate(x, y, angle) returns answer and answer.1 != min_value {
-    // The exact parts mirror, and rounding keeps that.
-    exact = exact_rotation(x, y, angle.cos(), angle.sin())
-    prove exact_rotation(x, minus_y, mirrored.cos(), mirrored.sin()) == (exact.0, -exact.1)
-    rounding_mirrors(answer.1.units, exact.1)
-    nearest_is_rotation(x, minus_y, mirrored, answer.0, answer.1.neg())
-  }
+  rotate_with_mirrors(x, y, angle.cos(), angle.sin(), minus_y, mirrored.sin())
 }
 
 pub proof fn rotation_turns_with_vector(x: Fixed, y: Fixed, angle: Fixed, minus_y: Fixed) {
@@ -582,13 +597,7 @@ pub proof fn rotation_turns_with_vector(x: Fixed, y: Fixed, angle: Fixed, minus_
     rotate(minus_y, x, angle) == (answer.1.neg(), answer.0)
   }
 
-  if rotate(x, y, angle) returns answer and answer.1 != min_value {
-    // The exact parts turn, and rounding keeps that.
-    exact = exact_rotation(x, y, angle.cos(), angle.sin())
-    prove exact_rotation(minus_y, x, angle.cos(), angle.sin()) == (-exact.1, exact.0)
-    rounding_mirrors(answer.1.units, exact.1)
-    nearest_is_rotation(minus_y, x, angle, answer.1.neg(), answer.0)
-  }
+  rotate_with_turns_with_vector(x, y, angle.cos(), angle.sin(), minus_y)
 }
 
 pub proof fn rotation_turns_with_angle(x: Fixed, y: Fixed, angle: Fixed, turned: Fixed) {
@@ -598,13 +607,49 @@ pub proof fn rotation_turns_with_angle(x: Fixed, y: Fixed, angle: Fixed, turned:
   }
 
   sine_and_cosine_turn(angle, turned)
-  if rotate(x, y, angle) returns answer and answer.1 != min_value {
-    // The exact parts turn, and rounding keeps that.
-    exact = exact_rotation(x, y, angle.cos(), angle.sin())
-    prove exact_rotation(x, y, turned.cos(), turned.sin()) == (-exact.1, exact.0)
-    rounding_mirrors(answer.1.units, exact.1)
-    nearest_is_rotation(x, y, turned, answer.1.neg(), answer.0)
+  rotate_with_turns_with_angle(x, y, angle.cos(), angle.sin(), turned.cos())
+}
+
+pub proof fn rotation_mirrors_in_degrees(
+  x: Fixed,
+  y: Fixed,
+  degrees: Fixed,
+  minus_y: Fixed,
+  mirrored: Fixed,
+) {
+  require minus_y.units == -y.units, is_same_in_degrees(mirrored.units, -degrees.units)
+  claim if rotate_degrees(x, y, degrees) returns answer and answer.1 != min_value {
+    rotate_degrees(x, minus_y, mirrored) == (answer.0, answer.1.neg())
   }
+
+  sine_and_cosine_mirror_in_degrees(degrees, mirrored)
+  (c, s) = (degrees.cos_degrees(), degrees.sin_degrees())
+  rotate_with_mirrors(x, y, c, s, minus_y, mirrored.sin_degrees())
+}
+
+pub proof fn rotation_turns_with_vector_in_degrees(
+  x: Fixed,
+  y: Fixed,
+  degrees: Fixed,
+  minus_y: Fixed,
+) {
+  require minus_y.units == -y.units
+  claim if rotate_degrees(x, y, degrees) returns answer and answer.1 != min_value {
+    rotate_degrees(minus_y, x, degrees) == (answer.1.neg(), answer.0)
+  }
+
+  rotate_with_turns_with_vector(x, y, degrees.cos_degrees(), degrees.sin_degrees(), minus_y)
+}
+
+pub proof fn rotation_turns_with_degrees(x: Fixed, y: Fixed, degrees: Fixed, turned: Fixed) {
+  require is_same_in_degrees(turned.units, degrees.units + (90 << 64))
+  claim if rotate_degrees(x, y, degrees) returns answer and answer.1 != min_value {
+    rotate_degrees(x, y, turned) == (answer.1.neg(), answer.0)
+  }
+
+  sine_and_cosine_turn_in_degrees(degrees, turned)
+  (c, s) = (degrees.cos_degrees(), degrees.sin_degrees())
+  rotate_with_turns_with_angle(x, y, c, s, turned.cos_degrees())
 }
 
 // A text cut into a sign, what comes before its first point, and what comes after that.

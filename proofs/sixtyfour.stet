@@ -13,16 +13,70 @@ proof fn rounding_mirrors(units: Int, n: Int) {
   claim is_nearest(-units, -n, 1 << 64)
 }
 
-// Only one number is nearest, so a pair that's nearest to the exact rotation is `rotate`'s answer.
-proof fn nearest_is_rotation(x: Fixed, y: Fixed, angle: Fixed, new_x: Fixed, new_y: Fixed) {
-  spec exact = exact_rotation(x, y, angle.cos(), angle.sin())
+// Only one number is nearest, so a pair that's nearest to the exact rotation is the answer.
+proof fn nearest_is_rotation(x: Fixed, y: Fixed, c: Fixed, s: Fixed, new_x: Fixed, new_y: Fixed) {
+  spec exact = exact_rotation(x, y, c, s)
 
+  require is_within_one(c), is_within_one(s)
   require is_nearest(new_x.units, exact.0, 1 << 64), is_nearest(new_y.units, exact.1, 1 << 64)
 
-  claim rotate(x, y, angle) == (new_x, new_y)
+  claim rotate_with(x, y, c, s) == (new_x, new_y)
 
   fits_after_rounding(new_x.units, exact.0, 1 << 64)
   fits_after_rounding(new_y.units, exact.1, 1 << 64)
+}
+
+// These three hold for any cosine and sine, so they serve for both turns and degrees.
+proof fn rotate_with_mirrors(
+  x: Fixed,
+  y: Fixed,
+  c: Fixed,
+  s: Fixed,
+  minus_y: Fixed,
+  minus_s: Fixed,
+) {
+  require is_within_one(c), is_within_one(s), minus_y.units == -y.units, minus_s.units == -s.units
+  claim if rotate_with(x, y, c, s) returns answer and answer.1 != min_value {
+    rotate_with(x, minus_y, c, minus_s) == (answer.0, answer.1.neg())
+  }
+
+  if rotate_with(x, y, c, s) returns answer and answer.1 != min_value {
+    // The exact parts mirror, and rounding keeps that.
+    exact = exact_rotation(x, y, c, s)
+    prove exact_rotation(x, minus_y, c, minus_s) == (exact.0, -exact.1)
+    rounding_mirrors(answer.1.units, exact.1)
+    nearest_is_rotation(x, minus_y, c, minus_s, answer.0, answer.1.neg())
+  }
+}
+
+proof fn rotate_with_turns_with_vector(x: Fixed, y: Fixed, c: Fixed, s: Fixed, minus_y: Fixed) {
+  require is_within_one(c), is_within_one(s), minus_y.units == -y.units
+  claim if rotate_with(x, y, c, s) returns answer and answer.1 != min_value {
+    rotate_with(minus_y, x, c, s) == (answer.1.neg(), answer.0)
+  }
+
+  if rotate_with(x, y, c, s) returns answer and answer.1 != min_value {
+    // The exact parts turn, and rounding keeps that.
+    exact = exact_rotation(x, y, c, s)
+    prove exact_rotation(minus_y, x, c, s) == (-exact.1, exact.0)
+    rounding_mirrors(answer.1.units, exact.1)
+    nearest_is_rotation(minus_y, x, c, s, answer.1.neg(), answer.0)
+  }
+}
+
+proof fn rotate_with_turns_with_angle(x: Fixed, y: Fixed, c: Fixed, s: Fixed, minus_s: Fixed) {
+  require is_within_one(c), is_within_one(s), minus_s.units == -s.units
+  claim if rotate_with(x, y, c, s) returns answer and answer.1 != min_value {
+    rotate_with(x, y, minus_s, c) == (answer.1.neg(), answer.0)
+  }
+
+  if rotate_with(x, y, c, s) returns answer and answer.1 != min_value {
+    // The exact parts turn, and rounding keeps that.
+    exact = exact_rotation(x, y, c, s)
+    prove exact_rotation(x, y, minus_s, c) == (-exact.1, exact.0)
+    rounding_mirrors(answer.1.units, exact.1)
+    nearest_is_rotation(x, y, minus_s, c, answer.1.neg(), answer.0)
+  }
 }
 
 // The whole part is an even count of units, so only the fraction has to be rounded.
