@@ -396,6 +396,7 @@ pub proof fn degrees_agree_with_turns(degrees: Fixed, angle: Fixed) {
   require degrees.units == 360 * angle.units
   claim degrees.sin_degrees() == angle.sin() and degrees.cos_degrees() == angle.cos()
 
+  // One step is for the cosine, and the other for the sine.
   cosine.recipes_agree(angle.units)
   cosine.recipes_agree(angle.units - (1 << 62))
 }
@@ -413,9 +414,6 @@ spec fn is_same_in_degrees(a: Int, b: Int) -> Bool { (a - b).floor_mod(360 << 64
 pub proof fn whole_turns_change_nothing_in_degrees(a: Fixed, b: Fixed) {
   require is_same_in_degrees(a.units, b.units)
   claim a.sin_degrees() == b.sin_degrees() and a.cos_degrees() == b.cos_degrees()
-
-  cosine.degrees_recipe_repeats(a.units, b.units)
-  cosine.degrees_recipe_repeats(a.units - (90 << 64), b.units - (90 << 64))
 }
 
 pub proof fn sine_and_cosine_mirror_in_degrees(degrees: Fixed, mirrored: Fixed) {
@@ -425,8 +423,6 @@ pub proof fn sine_and_cosine_mirror_in_degrees(degrees: Fixed, mirrored: Fixed) 
 
   cosine.degrees_recipe_repeats(mirrored.units, -degrees.units)
   cosine.degrees_recipe_repeats(mirrored.units - (90 << 64), -degrees.units - (90 << 64))
-  cosine.degrees_recipe_is_symmetric(degrees.units)
-  cosine.degrees_recipe_is_symmetric(degrees.units - (90 << 64))
   cosine.degrees_recipe_is_symmetric(degrees.units + (90 << 64))
 }
 

@@ -114,12 +114,6 @@ pub proof fn degrees_recipe_is_symmetric(units: Int) {
 pub proof fn degrees_recipe_repeats(a: Int, b: Int) {
   require (a - b).floor_mod(360 << 64) == 0
   claim degrees_recipe(a) == degrees_recipe(b)
-
-  prove a.floor_mod(360 << 64) == b.floor_mod(360 << 64)
 }
 
-pub proof fn recipes_agree(units: Int) {
-  claim degrees_recipe(360 * units) == recipe(units)
-
-  prove (360 * units).floor_mod(360 << 64) == 360 * units.floor_mod(1 << 64)
-}
+pub proof fn recipes_agree(units: Int) { claim degrees_recipe(360 * units) == recipe(units) }
