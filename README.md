@@ -28,15 +28,15 @@ with `==` and `<`. The constants are `zero`, `one`, `unit`, `min_value` and `max
 
 | Call | Result | Fails with | Time |
 |-|-|-|-:|
-| `a.add(b)`, `a.sub(b)`, `a.neg()`, `a.abs()` | Exact | `:overflow` | 2 ns |
-| `a.mul(b)` | The nearest number, with ties to even | `:overflow` | 6 ns |
-| `a.div(b)` | The nearest number, with ties to even | `:overflow`, `:division_by_zero` | 25 ns |
-| `a.sqrt()` | The largest number whose exact square doesn't exceed `a` | `:out_of_domain` below 0 | 29 ns |
-| `a.log2()` | Within one unit, and exact for a power of two | `:out_of_domain` at 0 and below | 17 ns |
-| `a.exp2()` | Within one unit, and never decreases as `a` grows | `:overflow` from 63 up | 25 ns |
+| `a.add(b)`, `a.sub(b)`, `a.neg()`, `a.abs()` | Exact | `:overflow` | 1 ns |
+| `a.mul(b)` | The nearest number, with ties to even | `:overflow` | 4 ns |
+| `a.div(b)` | The nearest number, with ties to even | `:overflow`, `:division_by_zero` | 14 ns |
+| `a.sqrt()` | The largest number whose exact square doesn't exceed `a` | `:out_of_domain` below 0 | 17 ns |
+| `a.log2()` | Within one unit, and exact for a power of two | `:out_of_domain` at 0 and below | 10 ns |
+| `a.exp2()` | Within one unit, and never decreases as `a` grows | `:overflow` from 63 up | 17 ns |
 
 Those failures are the cases of `MathError`. The times are from examples/benchmark.stet, on one
-core of a 2 GHz Xeon.
+core of an AMD EPYC.
 
 Unlike `exp2`, `log2` can go down by one unit between two very close inputs. For example, log2(290)
 is one unit less than log2 of the number just below 290. So `b.log2().sub(a.log2())` can be negative
@@ -56,8 +56,9 @@ ledger should count whole cents where its sums have to be exact.
 
 ## Angles and vectors
 An angle is a `Fixed` that counts *turns*, from the positive x axis toward the positive y axis, so
-0.25 is a right angle. Every number is a valid angle. To convert radians, divide by the constant
-`tau`, which is the number nearest to 2π.
+0.25 is a right angle. The three calls whose names end in `_degrees` take degrees instead, counted
+the same way round, so 90 is a right angle. Every number is a valid angle. To convert radians to
+turns, divide by the constant `tau`, which is the number nearest to 2π.
 
 ```stet
 import local/sixtyfour { Fixed, heading, length, rotate }
@@ -68,19 +69,27 @@ fn main() {
 
   (new_x, new_y) = rotate(x, y, Fixed.parse("0.25"))
   Console.print("{new_x}, {new_y}")  // -4, 3
+
+  Console.print("{Fixed.from_int(30).sin_degrees()}")  // 0.5
 }
 ```
 
 | Call | Result | Fails with | Time |
 |-|-|-|-:|
-| `a.sin()`, `a.cos()` | Less than one unit off, so exact at 0, 1 and -1 | Nothing | 14 ns |
-| `heading(x, y)` | The vector's angle, from -0.5 to 0.5. It's less than one unit off, so exact on the axes and diagonals | `:out_of_domain` at (0, 0) | 34 ns |
-| `length(x, y)`, `length(x, y, z)` | The largest number whose exact square doesn't exceed the exact sum of the squares | `:overflow` | 77 ns |
-| `rotate(x, y, a)` | (xc - ys, xs + yc), where c is `a.cos()` and s is `a.sin()`. Each part is rounded once, as `mul` rounds | `:overflow` | 64 ns |
+| `a.sin()`, `a.cos()` | Less than one unit off, so exact at 0, 1 and -1 | Nothing | 8 ns |
+| `heading(x, y)` | The vector's angle, from -0.5 to 0.5. It's less than one unit off, so exact on the axes and diagonals | `:out_of_domain` at (0, 0) | 19 ns |
+| `length(x, y)`, `length(x, y, z)` | The largest number whose exact square doesn't exceed the exact sum of the squares | `:overflow` | 45 ns |
+| `rotate(x, y, a)` | (xc - ys, xs + yc), where c is `a.cos()` and s is `a.sin()`. Each part is rounded once, as `mul` rounds | `:overflow` | 37 ns |
+| `d.sin_degrees()`, `d.cos_degrees()` | Less than one unit off, so exact at 0, 0.5, 1 and their negatives | Nothing | 18 ns, 16 ns |
+| `rotate_degrees(x, y, d)` | As `rotate`, where c is `d.cos_degrees()` and s is `d.sin_degrees()` | `:overflow` | 60 ns |
 
-The sine never goes down as the angle rises from -0.25 to 0.25. Vectors that point exactly the same
-way have the same heading. The heading of the negative x axis is 0.5, and that of a vector just
-below it can round to -0.5.
+An angle that can be written exactly both ways, such as 45 degrees and 0.125 turns, gives the same
+bits either way. For any other, use the calls in degrees, and don't divide by 360 yourself. That
+rounds the angle, which can put a sine over three units off.
+
+The sine never goes down as the angle rises from -0.25 to 0.25 turns, or from -90 to 90 degrees.
+Vectors that point exactly the same way have the same heading, which is always in turns. The heading
+of the negative x axis is 0.5, and that of a vector just below it can round to -0.5.
 
 Mirroring a scene, or turning it by a quarter turn, does just that to every answer, to the bit. So
 neither side of a mirrored map has an edge. Headings may differ by a whole turn, and `min_value` has
@@ -99,18 +108,22 @@ given.
 - `log2` is within 0.62 of a unit of the true logarithm, and is exact for a power of two.
 - `exp2` is within 0.8 of a unit of the true power, and is exact for a whole number from -64 to 62.
   It's never negative, and it never decreases as its argument grows.
-- `sin`, `cos` and `heading` are within 0.8 of a unit of the true value, so they're exact wherever
-  that's a whole count of units. `heading` fails for the zero vector, and only then.
-- The sine never goes down from -0.25 to 0.25, and whole turns change no sine or cosine.
+- `sin`, `cos`, `sin_degrees`, `cos_degrees` and `heading` are within 0.8 of a unit of the true
+  value, so they're exact wherever that's a whole count of units. `heading` fails for the zero
+  vector, and only then.
+- The sine never goes down from -0.25 to 0.25 turns, or from -90 to 90 degrees. Whole turns change
+  no sine or cosine, in turns or in degrees.
+- An angle that's exact both in turns and in degrees gives the same sine, cosine and rotation either
+  way, and overflows one rotation only if it overflows the other.
 - Vectors that point exactly the same way have the same heading.
-- `length` and `rotate` give just the results in their table. Each reports overflow when its rounded
-  answer doesn't fit, and only then.
+- `length`, `rotate` and `rotate_degrees` give just the results in their table. Each reports
+  overflow when its rounded answer doesn't fit, and only then.
 - Mirroring in the x axis, or turning by a quarter turn, does just that to a sine and a cosine, a
-  heading and a rotation, wherever the numbers fit. A length ignores the order and the signs of
-  its parts.
-- `log2`, `exp2`, `sin`, `cos` and `heading` give just the bits of a `recipe` in kernels/, which is
-  written in plain integers. The recipes read the same tables as the code does, and it's only tested
-  that those haven't changed.
+  heading and a rotation, wherever the numbers fit. That holds for the calls in degrees too. A
+  length ignores the order and the signs of its parts.
+- `log2`, `exp2`, `heading`, and both kinds of sine and cosine give just the bits of a recipe in
+  kernels/, which is written in plain integers. The recipes read the same tables as the code does,
+  and it's only tested that those haven't changed.
 - The conversions of Ints, units and bits are exact, and `floor` rounds down.
 - The constants other than `tau` have their values, and `==` and `<` compare numbers by value.
 - `parse` gives the nearest number to a decimal of any length, with ties to even. It refuses only
@@ -124,8 +137,9 @@ each time a vector is squared as a complex number, the half of the plane that it
 more binary digit. The error bounds are stated in those terms.
 
 ## What's only tested
-- That the bits of `log2`, `exp2`, `sin`, `cos` and `heading` stay the same from one version to the
-  next. The tests pin every table entry, and checksums of over 250,000 answers of each.
+- That the bits of `log2`, `exp2`, `heading`, and both kinds of sine and cosine stay the same from
+  one version to the next. The tests pin every table entry, and checksums of over 250,000 answers of
+  each.
 - That every machine gets the same bits. The proofs are about the source, and not what it's compiled
   to. Checksums of the arithmetic, printing and parsing are run as native code, with and without
   optimizing, as Wasm, and even as JavaScript. The only processor that has been tried is x86-64.
