@@ -51,8 +51,8 @@ when `b` is larger than `a`.
 
 `parse` takes any number of digits but no exponent, rounds as `mul` does, and fails with
 `:malformed` or `:too_large`. Printing gives the shortest decimal that reads back as the same
-number, and JSON holds that as a string. Most decimals, such as 0.1, are rounded in binary, so a
-ledger should count whole cents where its sums have to be exact.
+number. JSON holds that as a string, and refuses a bare number such as `1.5`. Most decimals, such as
+0.1, are rounded in binary, so a ledger should count whole cents where its sums have to be exact.
 
 ## Angles and vectors
 An angle is a `Fixed` that counts *turns*, from the positive x axis toward the positive y axis, so
@@ -114,22 +114,26 @@ given.
 - The sine never goes down from -0.25 to 0.25 turns, or from -90 to 90 degrees. Whole turns change
   no sine or cosine, in turns or in degrees.
 - An angle that's exact both in turns and in degrees gives the same sine, cosine and rotation either
-  way, and overflows one rotation only if it overflows the other.
+  way. If one rotation overflows, so does the other.
 - Vectors that point exactly the same way have the same heading.
-- `length`, `rotate` and `rotate_degrees` give just the results in their table. Each reports
-  overflow when its rounded answer doesn't fit, and only then.
-- Mirroring in the x axis, or turning by a quarter turn, does just that to a sine and a cosine, a
-  heading and a rotation, wherever the numbers fit. That holds for the calls in degrees too. A
-  length ignores the order and the signs of its parts.
-- `log2`, `exp2`, `heading`, and both kinds of sine and cosine give just the bits of a recipe in
-  kernels/, which is written in plain integers. The recipes read the same tables as the code does,
+- `length` is the true length, rounded down. It ignores the order and the signs of its parts.
+- `rotate` and `rotate_degrees` work out (xc - ys, xs + yc) exactly, and round each part once. That
+  isn't always within a unit of the true rotation, since c and s are already rounded, so the error
+  grows with the vector. Rotating (10^9, 0) by 45 degrees shortens it by about 3 × 10^-11.
+- A length or a rotation reports overflow when its rounded answer doesn't fit, and only then.
+- If you mirror the inputs in the x axis, or turn them by a quarter turn, then sines, cosines,
+  headings and rotations mirror or turn to the bit, wherever the numbers fit. That holds in degrees
+  too. Headings may differ by a whole turn.
+- `log2`, `exp2`, `heading`, and both kinds of sine and cosine match a formula in plain integers, to
+  the bit. Each formula is called a `recipe` in kernels/. It reads the same tables as the code does,
   and it's only tested that those haven't changed.
 - The conversions of Ints, units and bits are exact, and `floor` rounds down.
 - The constants other than `tau` have their values, and `==` and `<` compare numbers by value.
 - `parse` gives the nearest number to a decimal of any length, with ties to even. It refuses only
   what isn't a decimal or doesn't fit, and says which.
 - A printed number reads back as itself, and no decimal with fewer digits after its point does.
-- A format such as JSON reads a number's text just as `parse` does, and refuses what it refuses.
+- A format such as JSON reads a string, such as `"1.5"`, just as `parse` does, and refuses what it
+  refuses.
 
 Stet's claims have no real numbers, so kernels/powers.stet says what a true power is: x is at most
 2^(p / q) when x^q is at most 2^p. In the same way, kernels/turns.stet says what a true angle is:
