@@ -1,9 +1,12 @@
-import bytes { Bytes }
+import bytes
 import csv { DecimalMark, RecordOptions, Writer }
 import json
+import random
 import sixtyfour { Fixed, max_value, unit }
+import ./samples
 
-data Row is csv.Csv, Bytes { name: Text, amount: Fixed }
+data Row is csv.Csv { name: Text, amount: Fixed }
+data FloatRow is csv.Csv { name: Text, amount: F64 }
 
 // Returns the amount in a file of one row, or none if it's refused.
 fn amount_in(cell: Str, mark: DecimalMark?) -> Fixed? {
@@ -43,9 +46,52 @@ test "CSV writes a comma as the decimal mark" {
   expect amount_in(cell, :comma) == amount
 }
 
+test "a sheet for people with semicolons needs a mark to be chosen" {
+  expect file_of(Fixed.parse("1.125"), Writer.for_people(';'), none) fails csv.RecordError(_)
+}
+
 test "a sheet for people has a negative amount as a number" {
   sheet = file_of(Fixed.parse("-1.125"), Writer.for_people(';'), :comma)
   expect sheet.lines()[1] == `"a";"-1,125"`
+}
+
+// The floats have no digits to lose here, since each cell has at most 15.
+test "CSV reads and refuses a cell just as it does for a float" {
+  sign = each("", "-", "+")
+  whole = each("", "0", "1", "12", "123", "1234", "1.234", "1,234")
+  fraction = each("", ".", ",", ".5", ",5", ".25", ",25", ".500", ",500", ".0625", ",0625")
+  separator = each<csv.Separator>(';', ',', '\t')
+  options = RecordOptions { decimal_mark: each<DecimalMark?>(none, :point, :comma) }
+  file = "name{Char(separator)}amount\na{Char(separator)}\"{sign}{whole}{fraction}\"\n"
+
+  floats = csv.decode<FloatRow>(file, separator, options) catch csv.RecordError(_) {
+    expect csv.decode<Row>(file, separator, options) fails csv.RecordError(_)
+    return
+  }
+
+  expect csv.decode<Row>(file, separator, options)[0].amount == Fixed.parse("{floats[0].amount}")
+}
+
+test "CSV carries every bit, and the other mark refuses a fraction" (seed: u64) {
+  var rng = random.new(seed)
+  amount = samples.any_number(edit rng)
+  separator = each<csv.Separator>(';', ',')
+  (mark, other) = each((DecimalMark.point, DecimalMark.comma), (:comma, :point))
+  file = file_of(amount, each(Writer.for_programs(separator), Writer.for_people(separator)), mark)
+
+  options = RecordOptions { decimal_mark: mark, unescape_formulas: true }
+  expect csv.decode<Row>(file, separator, options)[0].amount == amount
+  if amount.bits().low != 0 {
+    mistaken = RecordOptions { ..options, decimal_mark: other }
+    expect csv.decode<Row>(file, separator, mistaken) fails csv.RecordError(_)
+  }
+}
+
+test "JSON reads a bare number just as it reads that string" (seed: u64) {
+  var rng = random.new(seed)
+  var number = "{each("", "-")}{samples.any_word(edit rng)}."
+  for _ in 0..=rng.below(80) { number.add_int(rng.below(10)) }
+  expect json.try_decode<Fixed>(number) == json.try_decode<Fixed>("\"{number}\"")
 }
 
 test "JSON writes a string, and reads a bare number from its own digits" {
