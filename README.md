@@ -51,8 +51,17 @@ when `b` is larger than `a`.
 
 `parse` takes any number of digits but no exponent, rounds as `mul` does, and fails with
 `:malformed` or `:too_large`. Printing gives the shortest decimal that reads back as the same
-number. JSON holds that as a string, and refuses a bare number such as `1.5`. Most decimals, such as
-0.1, are rounded in binary, so a ledger should count whole cents where its sums have to be exact.
+number. Most decimals, such as 0.1, are rounded in binary, so a ledger should count whole cents
+where its sums have to be exact.
+
+JSON writes the printed text as a string. It reads a string or a bare number, from its own digits.
+
+CSV treats a `Fixed` as it does other numbers, and loses no digits. So choose the decimal mark, with
+`RecordOptions.decimal_mark` to read and `Writer.use_decimal_mark` to write. If you choose none, it's
+a point, but `1.500` between semicolons is refused, since it often means 1500. That goes for your own
+files too, so read those with `:point`. A sheet for people that has semicolons refuses a fraction
+until you choose, and any such sheet puts a `'` before a number of over 15 digits, which
+`unescape_formulas` takes off again.
 
 ## Angles and vectors
 An angle is a `Fixed` that counts *turns*, from the positive x axis toward the positive y axis, so
@@ -132,8 +141,8 @@ given.
 - `parse` gives the nearest number to a decimal of any length, with ties to even. It refuses only
   what isn't a decimal or doesn't fit, and says which.
 - A printed number reads back as itself, and no decimal with fewer digits after its point does.
-- A format such as JSON reads a string, such as `"1.5"`, just as `parse` does, and refuses what it
-  refuses.
+- The text that a format finds for a number is read just as `parse` reads it, and what `parse`
+  refuses is refused. Finding that text is only tested.
 
 Stet's claims have no real numbers, so kernels/powers.stet says what a true power is: x is at most
 2^(p / q) when x^q is at most 2^p. In the same way, kernels/turns.stet says what a true angle is:
@@ -147,8 +156,9 @@ more binary digit. The error bounds are stated in those terms.
 - That every machine gets the same bits. The proofs are about the source, and not what it's compiled
   to. Checksums of the arithmetic, printing and parsing are run as native code, with and without
   optimizing, as Wasm, and even as JavaScript. The only processor that has been tried is x86-64.
-- The rest of how a number prints: that it has no `+` or padding in front, that it's the closest of
-  the shortest decimals, and that JSON holds it as a string.
+- The rest of how a number prints: that it has no `+` or padding in front, and that it's the
+  closest of the shortest decimals.
+- How JSON, CSV and the binary format write a number and find its text, and so CSV's decimal marks.
 - That `tau` is the number nearest to 2π.
 
 The tests also compare the arithmetic with plain versions on big integers, on ties, edge values and

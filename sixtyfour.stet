@@ -756,8 +756,9 @@ pub Fixed is Shown {
   }
 }
 
-// Formats such as JSON write a Fixed as a string, so that no reader takes it for a float.
+// Formats get a Fixed's digits, so none are lost to a float. JSON writes them as a string.
 pub Fixed is FromText {
+  is_number = true  // So CSV uses its decimal mark, and JSON reads a bare number too.
   misfit = "must be a decimal that fits in a 64.64 number"
 
   fn read(text: Str) -> Fixed? {

@@ -92,8 +92,8 @@ test "JSON carries every bit" {
   expect json.decode<List<Fixed>>(json.encode(edges)) == edges
 }
 
-test "JSON that isn't a decimal in a string, or doesn't fit, is refused" {
+test "JSON that isn't a decimal, or doesn't fit, is refused" {
   text =
-    each(`""`, `"abc"`, `"1e3"`, `"9223372036854775808"`, `"-9223372036854775809"`, `1.5`, `null`)
+    each(`""`, `"abc"`, `"1e3"`, `"9223372036854775808"`, `"-9223372036854775809"`, `1.5e0`, `null`)
   expect json.decode<Fixed>(text) fails _
 }
