@@ -2,6 +2,8 @@
 # Checks that a program which imports the package can rely on its claims. Such a program proves the
 # package's lemmas again, without proofs/found and with a shorter search, so the package's own
 # `stet prove` doesn't show this.
+#
+# It makes a fresh program for each check, or for just those that are named as arguments.
 import re
 import shutil
 import subprocess
@@ -51,21 +53,73 @@ RELEASES = {
     "read_back": (READ_BACK, "(read_back(a), read_back(b))"),
 }
 
+# No importer can name these, and a copy of a recipe or of a true angle wouldn't be the same term.
+PRIVATE_WORDS = re.compile(r"recipe\(|is_near_\w+\(|is_at_\w+_exp2\(|is_too_few\(")
 
-def main_of(calls):
-    prints = "".join(f'  Console.print("{{{call}}}")\n' for call in calls)
+# Each matches a declaration that's on one line, or that ends with a brace at the margin.
+SPEC = re.compile(r"^(?:pub )?(spec (?:fn|data) ([\w.]+)[^\n]*(?:\}|\{\n.*?\n\}))$", re.M | re.S)
+PUBLIC = re.compile(r"^pub (proof )?fn ([\w.]+)\((.*?)\)([^\n]*) \{\n(.*?)\n\}$", re.M | re.S)
+
+
+def is_used(name, code):
+    return re.search(rf"\b{name.split('.')[-1]}(\(| \{{)", code)
+
+
+def copied_specs(code, specs):
+    """Returns the package's definitions of the words that the code uses, as a user would copy."""
+    needed = {}
+    while True:
+        text = code + "".join(needed.values())
+        used = {name: spec for name, spec in specs if is_used(name, text)}
+        if used == needed:
+            return "".join(f"\n{spec}\n" for spec in needed.values())
+        needed = used
+
+
+def restatements():
+    """Yields each public function's name, and one that has the same claims and just calls it."""
+    files = ["sixtyfour.stet", "kernels/rounding.stet", "kernels/digits.stet"]
+    sources = [(PACKAGE / file).read_text() for file in files]
+    specs = [(name, spec) for source in sources for spec, name in SPEC.findall(source)]
+    functions = PUBLIC.findall(sources[0])
+    assert len(functions) == len(re.findall(r"^pub (proof )?fn ", sources[0], re.M))
+
+    for proof, name, parameters, result, body in functions:
+        # A line that's indented further, or that closes a block, continues the one above.
+        lines = re.split(r"\n+(?=  [^ }])", body)
+        clauses = [
+            line
+            for line in lines
+            if re.match(r"  (spec|require|claim) ", line) and not PRIVATE_WORDS.search(line)
+        ]
+
+        arguments = ", ".join(re.findall(r"(\w+):", parameters))
+        if parameters.startswith("self"):
+            callee = name.replace("Fixed", "self")
+        else:
+            callee = name if "." in name else f"sixtyfour.{name}"
+
+        head = f"pub {proof}fn restated({parameters.replace('self', 'self: Fixed')}){result}"
+        code = "\n" + "\n".join([head + " {", *clauses, f"  {callee}({arguments})", "}\n"])
+        code = code.replace("@", "self.").replace("self", "number")
+        yield name, copied_specs(code, specs) + code
+
+
+def main_of(call):
     return f"""
 fn main() {{
   [first, second] = Env.args() else {{ return }}
   a = Fixed.from_int(first.to_int() else 0)
   b = Fixed.from_int(second.to_int() else 0)
-{prints}}}
+  Console.print("{{{call}}}")
+}}
 """
 
 
 def program(code):
     names = [name for name in NAMES.split() if re.search(rf"(?<![.\w]){name}\b", code)]
-    return f"import local/sixtyfour {{ {', '.join(names)} }}\n{code}"
+    u128 = "import u128 { U128 }\n" if "U128" in code else ""
+    return f"{u128}import local/sixtyfour {{ {', '.join(names)} }}\n{code}"
 
 
 def stet(folder, *args):
@@ -84,7 +138,17 @@ def passes(empty, name, code, *command):
     return is_ok
 
 
-def main():
+def checks():
+    """Yields each check's name, its program and the command that has to pass."""
+    for name, (code, call) in RELEASES.items():
+        yield name, code + main_of(call), ["release", "--fresh"]
+    for name, code in restatements():
+        yield name, code + "\nfn main() {}\n", ["prove", "--thorough", "--fresh"]
+
+
+def main(names):
+    chosen = [check for check in checks() if not names or check[0] in names]
+    assert not names or len(chosen) == len(names), "no check has that name"
     with tempfile.TemporaryDirectory() as scratch:
         empty = Path(scratch, "empty")
         if not stet(scratch, "new", "empty", "tool", "empty"):
@@ -92,12 +156,9 @@ def main():
         if not stet(empty, "add", PACKAGE, "local/sixtyfour"):
             return 1
 
-        results = [
-            passes(empty, name, code + main_of([call]), "release", "--fresh")
-            for name, (code, call) in RELEASES.items()
-        ]
+        results = [passes(empty, name, code, *command) for name, code, command in chosen]
 
     return 0 if all(results) else 1
 
 
-sys.exit(main())
+sys.exit(main(sys.argv[1:]))
