@@ -294,7 +294,7 @@ pub proof fn exp2_of_a_whole_number_is_exact(n: Int) {
   require -64 <= n < 63
   claim Fixed.from_int(n).exp2().units == 1 << (n + 64)
 
-  prove every k in -64..63 { exponential.recipe(k << 64) == 1 << (k + 64) }
+  exponential.recipe_is_exact(n << 64, n)
 }
 
 // Returns the sine of this many turns, to within one unit. It never decreases from -0.25 to 0.25.

@@ -16,7 +16,7 @@ part proofs/exponential, proofs/exponential_error
 import big { Nat }
 import u128 { U128 }
 import ./powers as laws { Ratio, is_at_least_exp2, is_at_most_exp2, ratio }
-import ./proofs/bounds { is_near }
+import ./proofs/bounds { is_near, pow2_is_power }
 import ./proofs/polynomials
 import ./series
 
@@ -36,6 +36,9 @@ pub spec fn recipe(units: Int) -> Int {
 
   whole = units >> 64
   if whole < -65 { return 0 }
+
+  // An importer's proof needs this to see that the divisor isn't zero.
+  proof pow2_is_power(62 - whole)
   (mantissa_recipe(units - (whole << 64)) / u128.pow2(62 - whole) + 1) / 2
 }
 

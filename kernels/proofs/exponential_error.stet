@@ -62,9 +62,9 @@ spec fn moved_polynomial(slack: Int) -> [Int] {
   [1 << 808] + polynomials.plus(exact_from(0), [slack * (1 << 616)])
 }
 
-spec fn curve(n: Int, slack: Int) -> Ratio {
-  ratio(polynomials.value(moved_polynomial(slack), n), 1 << 808)
-}
+spec fn height(p: [Int], n: Int) -> Ratio { ratio(polynomials.value(p, n), 1 << 808) }
+
+spec fn curve(n: Int, slack: Int) -> Ratio { height(moved_polynomial(slack), n) }
 
 proof fn curve_is_moved(n: Int, slack: Int) {
   claim curve(n, slack).n == (1 << 808) + exact_growth(n, 0) + slack * n * (1 << 616)
@@ -92,10 +92,26 @@ proof fn curve_grows_with_power(n: Int) {
 
   (low, high) = (moved_polynomial(-16), moved_polynomial(10))
   polynomials.seen_is_below(1, [1], 1, low, 1 << 56, n)
-  polynomials.seen_is_below(1 << 200, polynomials.shifted(low), unit_power(0).n, low, 1 << 56, n)
-  polynomials.seen_is_below(unit_power(1).n, high, 1 << 200, polynomials.shifted(high), 1 << 56, n)
-  polynomials.shifted_moves(low, n)
-  polynomials.shifted_moves(high, n)
+  grows_by_at_most(low, unit_power(0), n)
+  grows_by_at_least(high, unit_power(1), n)
+}
+
+proof fn grows_by_at_most(p: [Int], factor: Ratio, n: Int) {
+  require 0 <= n <= 1 << 56
+  require polynomials.is_seen_below(factor.d, polynomials.shifted(p), factor.n, p, 1 << 56)
+  claim height(p, n + 1).is_at_most(height(p, n).times(factor))
+
+  polynomials.seen_is_below(factor.d, polynomials.shifted(p), factor.n, p, 1 << 56, n)
+  polynomials.shifted_moves(p, n)
+}
+
+proof fn grows_by_at_least(p: [Int], factor: Ratio, n: Int) {
+  require 0 <= n <= 1 << 56
+  require polynomials.is_seen_below(factor.n, p, factor.d, polynomials.shifted(p), 1 << 56)
+  claim height(p, n).times(factor).is_at_most(height(p, n + 1))
+
+  polynomials.seen_is_below(factor.n, p, factor.d, polynomials.shifted(p), 1 << 56, n)
+  polynomials.shifted_moves(p, n)
 }
 
 proof fn curve_is_near(n: Int) {
@@ -232,10 +248,45 @@ pub proof fn recipe_is_near(units: i128) {
   mantissa_is_near(fraction)
   place_of_unit(62 - whole)
   last_rounding_is_near(long, u128.pow2(62 - whole))
+  prove recipe(units) == (long / 256 / u128.pow2(62 - whole) + 1) / 2
   laws.whole_exponent(71, 71 - whole)
-  (part, scale, shift) = (ratio(fraction, 1 << 64), ratio(1 << 71, place), ratio(whole, 1))
+  scaling_keeps_near(long, fraction, whole, place, recipe(units))
+}
+
+// Scaling by 2^whole leaves the mantissa's error at 0.3 of a unit or less, and rounding adds 0.5.
+proof fn scaling_keeps_near(long: Int, fraction: Int, whole: Int, place: Int, rounded: Int) {
+  spec scale = ratio(1 << 71, place)
+  spec shift = ratio(whole, 1)
+  spec low = ratio(100 * rounded - 80, 100 << 64)
+  spec high = ratio(100 * rounded + 80, 100 << 64)
+  spec e = ratio((whole << 64) + fraction, 1 << 64)
+
+  require long >= 1 << 135, is_long_mantissa(long, fraction)
+  require place >= 512, is_near(2 * rounded * place, 2 * long, place)
+  require is_at_most_exp2(scale, shift), is_at_least_exp2(scale, shift)
+
+  claim is_at_most_exp2(low, e) and is_at_least_exp2(high, e)
+
+  part = ratio(fraction, 1 << 64)
   laws.lower_bounds_multiply(moved(long, -768), part, scale, shift, low, e)
   laws.upper_bounds_multiply(moved(long, 768), part, scale, shift, high, e)
+}
+
+pub proof fn recipe_is_exact(units: i128, whole: Int) {
+  require -64 <= whole < 63, units == whole << 64
+  claim recipe(units) == 1 << (whole + 64)
+
+  prove units >> 64 == whole and mantissa_recipe(0) == 1 << 127
+
+  pow2_is_power(62 - whole)
+  shift_is_power(62 - whole)
+  shift_of_sum(whole + 64, 62 - whole)
+  quotient_is_exact(1 << 127, u128.pow2(62 - whole), 2 * (1 << (whole + 64)))
+}
+
+proof fn quotient_is_exact(n: Int, divisor: Int, quotient: Int) {
+  require divisor > 0, quotient * divisor == n
+  claim n / divisor == quotient
 }
 
 proof fn place_of_unit(shift: Int) {
@@ -263,6 +314,12 @@ proof fn errors_are_outgrown(fraction: Int, long: Int, next_long: Int) {
   // Even the least that this mantissa could be grows past the most that it could be.
   laws.lower_bounds_multiply(moved(long, -768), now, unit_power(0), ratio(1, 1 << 64), grown, next)
   laws.bounds_are_in_order(grown, next, moved(next_long, 768))
+  numerators_are_in_order(grown, moved(next_long, 768))
+}
+
+proof fn numerators_are_in_order(x: Ratio, y: Ratio) {
+  require x.d == y.d, x.is_at_most(y)
+  claim x.n <= y.n
 }
 
 proof fn mantissa_grows(fraction: Int) {
