@@ -35,11 +35,20 @@ inline fn product(a: i128, b: i128) -> Product {
   (a_high, a_low) = (Int(a >> 64), u64.wrap(a))
   (b_high, b_low) = (Int(b >> 64), u64.wrap(b))
   lowest = u128.mul_wide(a_low, b_low)
-  first_cross = i128(a_high) * b_low + lowest.high
-  second_cross = i128(b_high) * a_low + u64.wrap(first_cross)
+  first_cross = multiply_add(a_high, b_low, lowest.high)
+  second_cross = multiply_add(b_high, a_low, u64.wrap(first_cross))
   Product {
     whole: i128(a_high) * b_high + (first_cross >> 64) + (second_cross >> 64),
     fraction: u64.wrap(second_cross),
     tail: lowest.low,
   }
+}
+
+// One cross term of a long multiplication. It's a function so that a caller's `claim never panics`
+// can use these claims. Showing that the sum fits takes minutes amid the facts of a long frame.
+pub inline fn multiply_add(high: Int, low: u64, carry: u64) -> i128 {
+  claim never panics
+  claim result == high * low + carry
+
+  i128(high) * low + carry
 }
