@@ -94,10 +94,15 @@ inline fn squared(x: U128) -> U256 {
   claim result.value() == square(x.value())
 
   cross = u128.mul_wide(x.high, x.low)
-  U256 { high: u128.mul_wide(x.high, x.high), low: u128.mul_wide(x.low, x.low) }.plus(U256 {
-    high: cross.shr(63),
-    low: U128 { high: cross.low <<% 1 },
-  })
+  ends = U256 { high: u128.mul_wide(x.high, x.high), low: u128.mul_wide(x.low, x.low) }
+  middle = U256 { high: cross.shr(63), low: U128 { high: cross.low <<% 1 } }
+  proof {
+    prove middle.value() == cross.value() << 65
+    prove ends.value() + middle.value() == square(x.value())
+    square_grows(x.value(), 1 << 128)
+  }
+
+  ends.plus(middle)
 }
 
 inline fn U256.plus(self, other: U256) -> U256 {

@@ -85,12 +85,27 @@ inline fn divide_step(top: U128, next: u64, d: U128) -> (u64, U128) {
     owed = u128.mul_wide(guess, d.low)
   }  // Otherwise the guess is 2^64, which is 0 in a word, and is always too large.
 
+  spec full_guess = if top.high < d.high { guess } else { 1 << 64 }
+  prove full_guess * d.value() + left.value() - owed.value() == top.value() * (1 << 64) + next
+  prove left.value() < owed.value() + d.value() and owed.value() <= left.value() + 2 * d.value()
+  prove if top.high == d.high { left.value() < owed.value() }
+
   // The first correction is needed too often to predict, so it uses a mask and not a branch.
   is_over = left.less(owed)
   mask = 0 -% u64(is_over)
   shortfall = owed.wrapping_sub(left)
   remainder = U128 { high: d.high & mask, low: d.low & mask }.wrapping_sub(shortfall)
-  if is_over & d.less(shortfall) { return (guess -% 2, remainder.wrapping_add(d)) }
+  if is_over & d.less(shortfall) {
+    prove guess -% 2 == full_guess - 2
+    prove remainder.wrapping_add(d).value() == left.value() - owed.value() + 2 * d.value()
+    return (guess -% 2, remainder.wrapping_add(d))
+  }
+
+  prove guess +% mask == full_guess - Int(is_over)
+  prove remainder.value() == left.value() - owed.value() + Int(is_over) * d.value() by {
+    cases is_over
+  }
+
   (guess +% mask, remainder)
 }
 

@@ -78,6 +78,25 @@ proof fn quarter_never_rises(a: Int, b: Int) {
   }
 }
 
+// The code folds an angle as the recipe does.
+proof fn recipe_folds(fraction: Int, from_peak: Int, angle: Int) {
+  spec size = quarter_recipe(angle * 512)
+
+  require 0 <= fraction < 1 << 64, from_peak == min(fraction, (1 << 64) - fraction)
+  require angle == min(from_peak, (1 << 63) - from_peak)
+
+  claim recipe(fraction) == if from_peak > 1 << 62 { -size } else { size }
+}
+
+proof fn degrees_recipe_folds(units: Int, in_turn: Int, from_peak: Int, angle: Int) {
+  spec size = quarter_recipe(angle * 512 / 360)
+
+  require in_turn == units.floor_mod(360 << 64), from_peak == min(in_turn, (360 << 64) - in_turn)
+  require angle == min(from_peak, (180 << 64) - from_peak)
+
+  claim degrees_recipe(units) == if from_peak > 90 << 64 { -size } else { size }
+}
+
 pub proof fn recipe_rises_to_peak(a: Int, b: Int) {
   require -(1 << 63) <= a <= b <= 0
   claim recipe(a) <= recipe(b)

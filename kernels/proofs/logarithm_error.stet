@@ -103,16 +103,37 @@ proof fn curve_rises_with_logarithm(t: Int) {
   claim is_at_most_exp2(factor, fine(curve(t + 1, 5) - curve(t, 5)))
   claim is_at_least_exp2(factor, fine(curve(t + 1, -3) - curve(t, -3)))
 
-  high = polynomials.weighted_rise(moved_polynomial(5), -(1 << 432), 1 << 72)
-  polynomials.weighted_rise_is_right(moved_polynomial(5), -(1 << 432), 1 << 72, t)
-  polynomials.seen_is_below(1 << 663, [1], ln_two_floor(), high, 1 << 64, t)
-  rise_is_enough((1 << 72) + t, curve(t + 1, 5) - curve(t, 5))
+  rises_by_enough(moved_polynomial(5), t)
+  rises_by_no_more(moved_polynomial(-3), t)
+}
 
-  low = polynomials.weighted_rise(moved_polynomial(-3), 1 << 432, (1 << 72) + 1)
-  polynomials.weighted_rise_is_right(moved_polynomial(-3), 1 << 432, (1 << 72) + 1, t)
-  polynomials.seen_is_below(0, [1], 1, low, 1 << 64, t)
-  polynomials.seen_is_below(ln_two_floor() + 1, low, 1 << 663, [1], 1 << 64, t)
-  rise_is_not_too_much((1 << 72) + t, curve(t + 1, -3) - curve(t, -3))
+proof fn rises_by_enough(p: [Int], t: Int) {
+  spec weighted = polynomials.weighted_rise(p, -(1 << 432), 1 << 72)
+  spec rise = polynomials.value(p, t + 1) - polynomials.value(p, t)
+
+  require 0 <= t < 1 << 64
+  require polynomials.is_seen_below(1 << 663, [1], ln_two_floor(), weighted, 1 << 64)
+
+  claim is_at_most_exp2(ratio((1 << 72) + t + 1, (1 << 72) + t), fine(rise))
+
+  polynomials.weighted_rise_is_right(p, -(1 << 432), 1 << 72, t)
+  polynomials.seen_is_below(1 << 663, [1], ln_two_floor(), weighted, 1 << 64, t)
+  rise_is_enough((1 << 72) + t, rise)
+}
+
+proof fn rises_by_no_more(p: [Int], t: Int) {
+  spec weighted = polynomials.weighted_rise(p, 1 << 432, (1 << 72) + 1)
+  spec rise = polynomials.value(p, t + 1) - polynomials.value(p, t)
+
+  require 0 <= t < 1 << 64, polynomials.is_seen_below(0, [1], 1, weighted, 1 << 64)
+  require polynomials.is_seen_below(ln_two_floor() + 1, weighted, 1 << 663, [1], 1 << 64)
+
+  claim is_at_least_exp2(ratio((1 << 72) + t + 1, (1 << 72) + t), fine(rise))
+
+  polynomials.weighted_rise_is_right(p, 1 << 432, (1 << 72) + 1, t)
+  polynomials.seen_is_below(0, [1], 1, weighted, 1 << 64, t)
+  polynomials.seen_is_below(ln_two_floor() + 1, weighted, 1 << 663, [1], 1 << 64, t)
+  rise_is_not_too_much((1 << 72) + t, rise)
 }
 
 // The number that t stands for, which is from 1 to 1 + 1 / 256.
@@ -188,38 +209,35 @@ proof fn table_is_near() {
   claim every i in 0..256 { is_seen_near(steps[i]) }
 }
 
-proof fn parts_add_up(m: Int, step: Step, t: Int) {
-  spec total = step.logarithm.value() - 64 + sum_recipe(t, 0)
-  spec x = ratio(m, 1 << 127)
+// An entry is bounded from both sides.
+proof fn entry_is_near(step: Step) {
+  spec start = ratio(1 << 63, step.reciprocal)
+  spec entry = step.logarithm.value() - 64
 
-  require m > 0, is_seen_near(step), 0 <= t < 1 << 64
-  require t == m * step.reciprocal / (1 << 118) - (1 << 72)
+  require is_seen_near(step)
 
-  claim is_at_least_exp2(x, coarse(total - 15)) and is_at_most_exp2(x, coarse(total + 15))
+  claim is_at_most_exp2(start, coarse(entry + 1)) and is_at_least_exp2(start, coarse(entry - 1))
 
-  (sum, entry) = (sum_recipe(t, 0), step.logarithm.value() - 64)
-  start = ratio(1 << 63, step.reciprocal)
-  sum_is_near(t)
-
-  // The entry is bounded from both sides.
   laws.seen_is_at_most(start, entry + 1, 71)
   laws.seen_is_at_most(ratio(start.d, start.n), 1 - entry, 71)
-  laws.lower_bounds_multiply(
-    start,
-    coarse(entry + 1),
-    reduced(t + 1),
-    coarse(sum + 14),
-    x,
-    coarse(total + 15),
-  )
-  laws.upper_bounds_multiply(
-    start,
-    coarse(entry - 1),
-    reduced(t),
-    coarse(sum - 11),
-    x,
-    coarse(total - 15),
-  )
+}
+
+// Cutting t to a word puts m * c between the numbers that t and t + 1 stand for.
+proof fn parts_add_up(m: Int, reciprocal: Int, entry: Int, t: Int, sum: Int) {
+  spec start = ratio(1 << 63, reciprocal)
+  spec x = ratio(m, 1 << 127)
+  spec low = coarse(entry + sum - 15)
+  spec high = coarse(entry + sum + 15)
+
+  require m > 0, reciprocal > 0, t >= 0, t == m * reciprocal / (1 << 118) - (1 << 72)
+  require is_at_least_exp2(start, coarse(entry - 1)), is_at_most_exp2(start, coarse(entry + 1))
+  require is_at_least_exp2(reduced(t), coarse(sum - 11))
+  require is_at_most_exp2(reduced(t + 1), coarse(sum + 14))
+
+  claim is_at_least_exp2(x, low) and is_at_most_exp2(x, high)
+
+  laws.lower_bounds_multiply(start, coarse(entry + 1), reduced(t + 1), coarse(sum + 14), x, high)
+  laws.upper_bounds_multiply(start, coarse(entry - 1), reduced(t), coarse(sum - 11), x, low)
 }
 
 // The sum is within 15 of its units, once the half unit is taken off.
@@ -237,7 +255,9 @@ proof fn fraction_is_near(m: Int) {
   step_fits(m)
   table_is_near()
   sum_fits(t, 0)
-  parts_add_up(m, step, t)
+  entry_is_near(step)
+  sum_is_near(t)
+  parts_add_up(m, step.reciprocal, step.logarithm.value() - 64, t, sum_recipe(t, 0))
 }
 
 // The result is within 0.62 of a unit.
