@@ -1,0 +1,8 @@
+#!/bin/sh
+# Checks that a release of the package passes its proofs on. If not, `stet publish` only warns.
+set -e
+cd "$(dirname "$0")/.."
+folder=$(mktemp -d)
+trap 'rm -rf "$folder"' EXIT
+stet publish "$folder/release" sixtyfour 1.0.0 2>&1 | tee "$folder/report"
+grep -q 'Programs that trust sixtyfour will assume its claims' "$folder/report"
