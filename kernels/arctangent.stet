@@ -11,9 +11,9 @@
 part proofs/arctangent, proofs/arctangent_error
 
 import u128 { U128 }
+import ./bounds { is_near, product_is_bounded }
 import ./cosine { quarter_turn }
 import ./cubic { Cubic, odd_series_loses_little }
-import ./proofs/bounds { is_near, product_is_bounded }
 import ./quotient
 import ./series
 import ./turns { Curve, Vector, is_near_heading, vector }

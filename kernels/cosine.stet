@@ -13,8 +13,8 @@ part proofs/cosine, proofs/cosine_error
 
 import big { Nat }
 import u128 { U128 }
+import ./bounds { is_near, product_is_bounded }
 import ./cubic { Cubic }
-import ./proofs/bounds { is_near, product_is_bounded }
 import ./proofs/polynomials
 import ./series
 import ./turns { Curve, Vector, is_beside_circle, vector }

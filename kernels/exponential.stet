@@ -15,8 +15,8 @@ part proofs/exponential, proofs/exponential_error
 
 import big { Nat }
 import u128 { U128 }
+import ./bounds { is_near, pow2_is_power }
 import ./powers as laws { Ratio, is_at_least_exp2, is_at_most_exp2, ratio }
-import ./proofs/bounds { is_near, pow2_is_power }
 import ./proofs/polynomials
 import ./series
 
@@ -100,6 +100,9 @@ inline fn mantissa(fraction: u64) -> U128 {
   gain = scaled(power, growth.high).wrapping_add(U128 { low: power.high.mul_high(growth.low) })
   power.wrapping_add(gain.shr(8))
 }
+
+// The last t of a table step, whose low 8 bits are always zero.
+spec fn last_t() -> Int { (1 << 64) - 256 }
 
 // Returns 2^(t * 2^-72) - 1 in units of 2^-136.
 inline fn polynomial(t: u64) -> U128 {

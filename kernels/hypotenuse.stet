@@ -4,7 +4,7 @@
 part proofs/hypotenuse
 
 import u128 { U128 }
-import ./proofs/bounds { leading_zeros_fit, pow2_is_power, square, square_grows }
+import ./bounds { leading_zeros_fit, pow2_is_power, square, square_grows }
 import ./root
 
 type U256 { high: U128, low: U128 }

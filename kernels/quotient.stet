@@ -1,6 +1,6 @@
 // Long division of unsigned 64.64 numbers, a word at a time.
 import u128 { U128 }
-import ./proofs/bounds { leading_zeros_fit }
+import ./bounds { leading_zeros_fit }
 import ./rounding { is_nearest, scaling_keeps_floor, scaling_keeps_nearest }
 
 // Returns n * 2^64 / d rounded to nearest, with ties to even, or none if that needs over 128 bits.

@@ -3,7 +3,7 @@ part proofs/root
 
 import big { Nat }
 import u128 { U128 }
-import ./proofs/bounds { is_near, leading_zeros_fit, product_is_bounded, square, square_grows }
+import ./bounds { is_near, leading_zeros_fit, product_is_bounded, square, square_grows }
 
 // 1 / sqrt(a) in units of 2^-62, for a from 1/4 to 1 in steps of 1/256. The build works it out.
 const inverse_roots: [u64; 193] = inverse_root_table()
@@ -60,6 +60,16 @@ inline fn lowered_if_over(candidate: U128, x: U128) -> U128 {
 spec fn is_estimate(estimate: Int, m: Int) -> Bool {
   1 << 124 <= estimate <= 1 << 127
     and square(estimate - (1 << 22)) <= m * (1 << 124) <= square(estimate + (1 << 22))
+}
+
+// What holds after some rounds of Goldschmidt's iteration. The product of `root` and `inverse` gets
+// closer to 1, while their ratio stays at a, but for what rounding loses.
+spec fn is_refined(high: Int, root: Int, inverse: Int, rounds: Int) -> Bool {
+  gap = if rounds == 0 { 9 << 107 } else if rounds == 1 { 1 << 96 } else { 1 << 69 }
+  0 <= root <= (1 << 62) + (rounds + 1) * (1 << 52)
+    and 0 <= inverse <= (1 << 63) + rounds * (1 << 52)
+    and is_near(root * inverse, 1 << 124, gap)
+    and is_near(high * inverse, root * (1 << 64), (1 + 3 * rounds) * (1 << 64))
 }
 
 inline fn estimate(m: U128) -> U128 {

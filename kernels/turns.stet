@@ -7,7 +7,7 @@
 
 part proofs/turns, proofs/small_turns
 
-import ./proofs/bounds { is_near, square, square_grows }
+import ./bounds { is_near, square, square_grows }
 import ./proofs/polynomials { is_seen_below, minus, plus, product, shifted, value }
 
 pub spec data Vector { x: Int, y: Int }

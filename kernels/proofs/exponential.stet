@@ -1,8 +1,6 @@
 // Why exp2's sums never wrap.
 part of exponential
 
-spec fn last_t() -> Int { (1 << 64) - 256 }
-
 // Horner's rule gives its most at the end of a table step.
 proof fn growth_fits(t: Int, k: Int) {
   require 0 <= t <= last_t(), 0 <= k <= 12

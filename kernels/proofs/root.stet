@@ -57,16 +57,6 @@ proof fn interpolation_is_near(a: Int, left: Int, right: Int, u: Int) {
   product_is_bounded(high, 1 << 64, lost * (2 * line + lost), 1 << 177)
 }
 
-// What holds after some rounds of Goldschmidt's iteration. The product of `root` and `inverse` gets
-// closer to 1, while their ratio stays at a, but for what rounding loses.
-spec fn is_refined(high: Int, root: Int, inverse: Int, rounds: Int) -> Bool {
-  gap = if rounds == 0 { 9 << 107 } else if rounds == 1 { 1 << 96 } else { 1 << 69 }
-  0 <= root <= (1 << 62) + (rounds + 1) * (1 << 52)
-    and 0 <= inverse <= (1 << 63) + rounds * (1 << 52)
-    and is_near(root * inverse, 1 << 124, gap)
-    and is_near(high * inverse, root * (1 << 64), (1 + 3 * rounds) * (1 << 64))
-}
-
 proof fn first_root_is_near(high: Int, inverse: Int) {
   spec root = high * inverse / (1 << 64)
 

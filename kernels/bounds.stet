@@ -1,4 +1,5 @@
-// Words and lemmas for the kernels' proofs about errors.
+// Words and lemmas for the kernels' proofs about errors. A `proved require` uses these words, so
+// they can't go in proofs/, or a published release wouldn't pass its proofs on.
 import u128 { U128 }
 
 // Whether `a` and `b` are at most `gap` apart.
