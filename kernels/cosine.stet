@@ -87,7 +87,6 @@ pub inline fn of(fraction: u64) -> i128 {
   from_peak = min(fraction, 0 -% fraction)
   angle = min(from_peak, 2 * quarter_turn - from_peak)
   (step, t) = (Int(angle >> 54), (angle % (1 << 54)) << 9)
-  prove from_peak == min(fraction, (1 << 64) - fraction)
   prove step * (1 << 63) + t == angle * 512
   proof recipe_folds(fraction, from_peak, angle)
   size = in_first_quarter(step, t)
@@ -110,7 +109,6 @@ pub inline fn of_degrees(whole: Int, fraction: u64) -> i128 {
   step = Int(angle >> 57) / 45
   rest = u64(angle - i128(step) * step_in_degrees)
   t = rest / 45 * 64 + rest % 45 * 64 / 45
-  prove in_turn == (whole * (1 << 64) + fraction).floor_mod(360 << 64)
   prove step * (1 << 63) + t == angle * 512 / 360
   proof degrees_recipe_folds(whole * (1 << 64) + fraction, in_turn, from_peak, angle)
   size = in_first_quarter(step, t)

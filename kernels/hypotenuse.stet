@@ -99,7 +99,6 @@ inline fn squared(x: U128) -> U256 {
   proof {
     prove middle.value() == cross.value() << 65
     prove ends.value() + middle.value() == square(x.value())
-    square_grows(x.value(), 1 << 128)
   }
 
   ends.plus(middle)

@@ -85,10 +85,10 @@ inline fn divide_step(top: U128, next: u64, d: U128) -> (u64, U128) {
     owed = u128.mul_wide(guess, d.low)
   }  // Otherwise the guess is 2^64, which is 0 in a word, and is always too large.
 
+  // Adding d to the remainder at most twice brings it between 0 and d.
   spec full_guess = if top.high < d.high { guess } else { 1 << 64 }
   prove full_guess * d.value() + left.value() - owed.value() == top.value() * (1 << 64) + next
   prove left.value() < owed.value() + d.value() and owed.value() <= left.value() + 2 * d.value()
-  prove if top.high == d.high { left.value() < owed.value() }
 
   // The first correction is needed too often to predict, so it uses a mask and not a branch.
   is_over = left.less(owed)
@@ -102,10 +102,7 @@ inline fn divide_step(top: U128, next: u64, d: U128) -> (u64, U128) {
   }
 
   prove guess +% mask == full_guess - Int(is_over)
-  prove remainder.value() == left.value() - owed.value() + Int(is_over) * d.value() by {
-    cases is_over
-  }
-
+  prove remainder.value() == left.value() - owed.value() + Int(is_over) * d.value()
   (guess +% mask, remainder)
 }
 

@@ -6,12 +6,13 @@ proof fn fits_after_rounding(units: Int, n: Int, d: Int) {
   require d > 0, is_nearest(units, n, d)
   claim nearest_fits(n, d) == fits(units)
 
-  // Each end of the range is compared on its own, since a tie goes inward at only one of them.
-  (least, past) = (-(1 << 127), 1 << 127)
-  if units < least { mul_monotonic(units, least - 1, d) } else { mul_monotonic(least, units, d) }
-  if units < past { mul_monotonic(units, past - 1, d) } else { mul_monotonic(past, units, d) }
-  if units < least - 1 { mul_monotonic(units, least - 2, d) }
-  if units < past - 1 { mul_monotonic(units, past - 2, d) }
+  (least, most) = (-(1 << 127), (1 << 127) - 1)
+
+  // A tie rounds inward at the bottom. Only an importer's shorter search needs these two steps.
+  prove (least <= units) == ((2 * least - 1) * d <= 2 * n)
+
+  // A tie rounds outward at the top.
+  prove (units <= most) == (2 * n < (2 * most + 1) * d)
 }
 
 // Ties go to the even number, so rounding favors neither sign.

@@ -247,8 +247,9 @@ pub proof fn recipe_is_near(units: i128) {
   place = Int(2).power(71 - whole)
   mantissa_is_near(fraction)
   place_of_unit(62 - whole)
+
+  // The recipe gives the nearest count of that unit.
   last_rounding_is_near(long, u128.pow2(62 - whole))
-  prove recipe(units) == (long / 256 / u128.pow2(62 - whole) + 1) / 2
   laws.whole_exponent(71, 71 - whole)
   scaling_keeps_near(long, fraction, whole, place, recipe(units))
 }

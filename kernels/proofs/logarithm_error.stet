@@ -255,6 +255,8 @@ proof fn fraction_is_near(m: Int) {
   step_fits(m)
   table_is_near()
   sum_fits(t, 0)
+
+  // The entry and the polynomial are each near their share of the logarithm.
   entry_is_near(step)
   sum_is_near(t)
   parts_add_up(m, step.reciprocal, step.logarithm.value() - 64, t, sum_recipe(t, 0))
