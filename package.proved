@@ -1,5 +1,5 @@
 stet 20270105-b000e3838
-source sha384:953e3afbdcd3f2d6c897cbad36633335f37e66de2ece24ab7833cae3128af05893970afc5acf5d8ccf39d7a1540a0bfb
+source sha384:4147be4ce8f6a022afa2fc2da64ae79b29272c054e49be46638d1ef9546dbd3ab64d08317e6cbac0769699865e4e2940
 with big
 
 version 5

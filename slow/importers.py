@@ -2,8 +2,7 @@
 # Checks that a program which imports the package can rely on its claims. Such a program proves the
 # package's lemmas again, without proofs/found and with a shorter search, so the package's own
 # `stet prove` doesn't show this.
-#
-# It makes a fresh program for each check, or for just those that are named as arguments.
+import argparse
 import re
 import shutil
 import subprocess
@@ -146,19 +145,27 @@ def checks():
         yield name, code + "\nfn main() {}\n", ["prove", "--thorough", "--fresh"]
 
 
-def main(names):
+def main():
+    parser = argparse.ArgumentParser(description="Makes a fresh program for each check.")
+    parser.add_argument("names", nargs="*", help="run only these checks")
+    parser.add_argument("--trust", metavar="TAR", help="import and trust this published release")
+    options = parser.parse_args()
+    names = options.names
     chosen = [check for check in checks() if not names or check[0] in names]
     assert not names or len(chosen) == len(names), "no check has that name"
     with tempfile.TemporaryDirectory() as scratch:
         empty = Path(scratch, "empty")
         if not stet(scratch, "new", "empty", "tool", "empty"):
             return 1
-        if not stet(empty, "add", PACKAGE, "local/sixtyfour"):
+        if not stet(empty, "add", Path(options.trust or PACKAGE).resolve(), "local/sixtyfour"):
             return 1
+        if options.trust:
+            entries = empty / "package.stet"
+            entries.write_text(entries.read_text().rstrip() + " trusted\n")
 
         results = [passes(empty, name, code, *command) for name, code, command in chosen]
 
     return 0 if all(results) else 1
 
 
-sys.exit(main(sys.argv[1:]))
+sys.exit(main())

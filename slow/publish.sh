@@ -6,3 +6,6 @@ folder=$(mktemp -d)
 trap 'rm -rf "$folder"' EXIT
 stet publish "$folder/release" sixtyfour 1.0.0 2>&1 | tee "$folder/report"
 grep -q 'Programs that trust sixtyfour will assume its claims' "$folder/report"
+
+# A program that trusts a release loads none of its proofs folders, so it can fail in other ways.
+slow/importers.py --trust "$folder"/release/*.tar
