@@ -1,5 +1,5 @@
 stet 20270105-b000e3838
-source sha384:4147be4ce8f6a022afa2fc2da64ae79b29272c054e49be46638d1ef9546dbd3ab64d08317e6cbac0769699865e4e2940
+source sha384:c0b666eb3cfa5b40d1c8d52e50f6865517d2548b8912842a6a6d4f6bf68c74a03c4fad0880f52d19d8d7950c2811e6a9
 with big
 
 version 5

@@ -1,7 +1,7 @@
 // The square root of a sum of three squares. The sum is kept exactly, in 256 bits, so it can't
 // overflow or lose a short vector.
 
-part proofs/hypotenuse
+part hypotenuse_lemmas
 
 import u128 { U128 }
 import ./bounds { leading_zeros_fit, pow2_is_power, square, square_grows }

@@ -1,5 +1,5 @@
 // The square root of an unsigned 64.64 number, by multiplication alone.
-part proofs/root
+part root_lemmas
 
 import big { Nat }
 import u128 { U128 }
@@ -60,16 +60,6 @@ inline fn lowered_if_over(candidate: U128, x: U128) -> U128 {
 spec fn is_estimate(estimate: Int, m: Int) -> Bool {
   1 << 124 <= estimate <= 1 << 127
     and square(estimate - (1 << 22)) <= m * (1 << 124) <= square(estimate + (1 << 22))
-}
-
-// What holds after some rounds of Goldschmidt's iteration. The product of `root` and `inverse` gets
-// closer to 1, while their ratio stays at a, but for what rounding loses.
-spec fn is_refined(high: Int, root: Int, inverse: Int, rounds: Int) -> Bool {
-  gap = if rounds == 0 { 9 << 107 } else if rounds == 1 { 1 << 96 } else { 1 << 69 }
-  0 <= root <= (1 << 62) + (rounds + 1) * (1 << 52)
-    and 0 <= inverse <= (1 << 63) + rounds * (1 << 52)
-    and is_near(root * inverse, 1 << 124, gap)
-    and is_near(high * inverse, root * (1 << 64), (1 + 3 * rounds) * (1 << 64))
 }
 
 inline fn estimate(m: U128) -> U128 {

@@ -1,4 +1,7 @@
 // Why the square root is right. Each lemma bounds the error of one stage of `estimate`.
+//
+// These aren't in proofs/, which a program that trusts the package doesn't load. It needs them for
+// its own `claim never panics`.
 part of root
 
 // a * inverse^2 should be 1. Along a line between two entries that's a cubic, which is a weighted
@@ -55,6 +58,16 @@ proof fn interpolation_is_near(a: Int, left: Int, right: Int, u: Int) {
   lost = inverse * (1 << 56) - line
   product_is_bounded(lost, 1 << 56, 2 * line + lost, 1 << 121)
   product_is_bounded(high, 1 << 64, lost * (2 * line + lost), 1 << 177)
+}
+
+// What holds after some rounds of Goldschmidt's iteration. The product of `root` and `inverse` gets
+// closer to 1, while their ratio stays at a, but for what rounding loses.
+spec fn is_refined(high: Int, root: Int, inverse: Int, rounds: Int) -> Bool {
+  gap = if rounds == 0 { 9 << 107 } else if rounds == 1 { 1 << 96 } else { 1 << 69 }
+  0 <= root <= (1 << 62) + (rounds + 1) * (1 << 52)
+    and 0 <= inverse <= (1 << 63) + rounds * (1 << 52)
+    and is_near(root * inverse, 1 << 124, gap)
+    and is_near(high * inverse, root * (1 << 64), (1 + 3 * rounds) * (1 << 64))
 }
 
 proof fn first_root_is_near(high: Int, inverse: Int) {
