@@ -28,6 +28,8 @@ A *unit* is 2^-64, the gap between one number and the next.
 14. The calls on angles and vectors never panic, and rules 2, 6 and 7 cover them too.
 15. If I can write an angle exactly both in degrees and in turns, I get the same bits either way.
 16. An amount in a CSV file is read and written with the decimal mark that I chose, or is refused.
+17. My own program can rely on whatever the package publicly proves, and still be released, whether
+    or not it trusts the package.
 
 ## Other rules
 - Overflow is judged after rounding, so a product that's less than half a unit past the largest

@@ -57,11 +57,11 @@ where its sums have to be exact.
 JSON writes the printed text as a string. It reads a string or a bare number, from its own digits.
 
 CSV treats a `Fixed` as it does other numbers, and loses no digits. So choose the decimal mark, with
-`RecordOptions.decimal_mark` to read and `Writer.use_decimal_mark` to write. If you choose none, it's
-a point, but `1.500` between semicolons is refused, since it often means 1500. That goes for your own
-files too, so read those with `:point`. A sheet for people that has semicolons refuses a fraction
-until you choose, and any such sheet puts a `'` before a number of over 15 digits, which
-`unescape_formulas` takes off again.
+`RecordOptions.decimal_mark` to read and `Writer.use_decimal_mark` to write. If you choose none,
+it's a point, but `1.500` between semicolons is refused, since it often means 1500. That goes for
+files that you wrote with points too, so read those with `:point`. A sheet for people that has
+semicolons refuses a fraction until you choose. Any sheet for people puts a `'` before a number of
+over 15 significant digits, so read one back with `unescape_formulas`.
 
 ## Angles and vectors
 An angle is a `Fixed` that counts *turns*, from the positive x axis toward the positive y axis, so
@@ -149,6 +149,40 @@ Stet's claims have no real numbers, so kernels/powers.stet says what a true powe
 each time a vector is squared as a complex number, the half of the plane that it lands in gives one
 more binary digit. The error bounds are stated in those terms.
 
+## Using the proofs in your program
+Your own claims can rely on a function's claims just by calling it. For a rule about two calls, call
+one of the `pub proof fn`s in sixtyfour.stet.
+
+```stet
+import local/sixtyfour { Fixed }
+
+fn powers(a: Fixed, b: Fixed) -> (Fixed, Fixed) {
+  require a <= b
+  claim never panics
+  claim if succeeds { result.0 <= result.1 }
+
+  proof sixtyfour.exp2_never_decreases(a, b)
+  (a.exp2(), b.exp2())
+}
+```
+
+**The quickest way to prove that your code can't panic** is `claim never panics` on your function,
+in a program that trusts a release of the package. Write a release with `stet publish`, give its
+.tar file to `stet add`, and put `trusted` at the end of its line in your package.stet. Your program
+then takes the package's word for its claims, but also gives it all of your program's rights.
+Without that, your release proves again the claims that it needs, which takes a little longer.
+
+These are the times of a first release, on four cores, of a frame that makes 15 of the calls above.
+Later releases reuse the proofs, and take under a second.
+
+| Your program says | Trusting a release | Not trusting it |
+|-|-:|-:|
+| `claim never panics` on the frame | 8 s | 13 s |
+| `must not panic` at the top of its file | 13 s | 23 s |
+
+The claims' own words, such as `is_nearest`, are private, so copy the definitions that you need.
+That hasn't been tried for the error bounds or the recipes.
+
 ## What's only tested
 - That the bits of `log2`, `exp2`, `heading`, and both kinds of sine and cosine stay the same from
   one version to the next. The tests pin every table entry, and checksums of over 250,000 answers of
@@ -160,6 +194,9 @@ more binary digit. The error bounds are stated in those terms.
   closest of the shortest decimals.
 - How JSON, CSV and the binary format write a number and find its text, and so CSV's decimal marks.
 - That `tau` is the number nearest to 2π.
+- That another program can rely on the claims. slow/importers.py restates those of each `pub fn` and
+  `pub proof fn` in a fresh program, apart from the error bounds and the recipes. slow/publish.sh
+  does the same in programs that trust a release.
 
 The tests also compare the arithmetic with plain versions on big integers, on ties, edge values and
 random inputs. Those for powers and angles use other algorithms, so they'd show a mistake in what
