@@ -73,6 +73,11 @@ test "an angle that's exact both ways gives the same bits both ways" (seed: u64)
   }
 }
 
+test "0.1 turns is rounded, so its sine isn't that of 36 degrees" {
+  expect Fixed.from_int(36).sin_degrees().units == 10_842_724_119_340_052_334
+  expect Fixed.parse("0.1").sin().units == 10_842_724_119_340_052_336
+}
+
 test "sines and cosines of degrees are next to the values from Python's decimal module" {
   // Each row is an angle, and then its cosine and its sine in units, rounded down.
   known: List<(Text, i128, i128)> = [

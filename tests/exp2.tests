@@ -27,6 +27,8 @@ test "a power that's below half a unit is zero" {
   expect each(min_value, Fixed.from_int(-66), Fixed.from_int(-65).sub(unit)).exp2() == zero
 }
 
+test "a power that's exactly half a unit rounds up" { expect Fixed.from_int(-65).exp2() == unit }
+
 test "exp2 is next to the values from Python's decimal module" {
   // Each pair is an input and its power rounded down, both in units.
   known: List<(i128, i128)> = [

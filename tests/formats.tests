@@ -55,6 +55,19 @@ test "a sheet for people has a negative amount as a number" {
   expect sheet.lines()[1] == `"a";"-1,125"`
 }
 
+test "a sheet for people escapes a number of over 15 digits" {
+  (short, long) = (Fixed.parse("1.23456789012345"), Fixed.parse("1.234567890123456"))
+  expect file_of(short, Writer.for_people(';'), :comma).lines()[1] == `"a";"1,23456789012345"`
+
+  sheet = file_of(long, Writer.for_people(';'), :comma)
+  expect sheet.lines()[1] == `"a";"'1,234567890123456"`
+
+  options = RecordOptions { decimal_mark: :comma }
+  unescaping = RecordOptions { ..options, unescape_formulas: true }
+  expect csv.decode<Row>(sheet, ';', unescaping)[0].amount == long
+  expect csv.decode<Row>(sheet, ';', options) fails csv.RecordError(_)
+}
+
 // The floats have no digits to lose here, since each cell has at most 15.
 test "CSV reads and refuses a cell just as it does for a float" {
   sign = each("", "-", "+")
@@ -99,6 +112,11 @@ test "JSON writes a string, and reads a bare number from its own digits" {
   expect json.decode<Fixed>("9007199254740993.00000000000000000005")
     == Fixed.from_int(9_007_199_254_740_993).add(unit)
   expect json.decode<Fixed>(each("1e3", `"1,5"`, "9223372036854775808")) fails _
+}
+
+test "JSON says why it refuses a string" {
+  reason = "{json.decode<Fixed>(`"abc"`)}" catch e { "{e.reason}" }
+  expect reason == "must be a decimal that fits in a 64.64 number"
 }
 
 test "the binary format holds the printed text" {

@@ -16,6 +16,11 @@ test "only a positive number has a logarithm" {
   expect each(zero, unit.neg(), min_value).log2() fails :out_of_domain
 }
 
+test "log2 goes down by a unit at 290" {
+  expect Fixed.from_int(290).sub(unit).log2().units == 150_892_689_529_715_883_604
+  expect Fixed.from_int(290).log2().units == 150_892_689_529_715_883_603
+}
+
 test "log2 is next to the values from Python's decimal module" {
   // Each pair is an input and its logarithm rounded down, both in units.
   known: List<(i128, i128)> = [

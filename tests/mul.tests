@@ -35,6 +35,13 @@ test "a product overflows if rounding takes it out of range" {
   expect third.neg().mul(one.add(half)) == min_value
 }
 
+test "a product that's less than half a unit past the greatest number is that number" {
+  a = Fixed.parse("9223372036854775807.00000000000000000005")
+  b = Fixed.parse("1.0000000000000000001")
+  expect a.mul(b) == max_value
+  expect a.add(unit).mul(b) fails :overflow
+}
+
 test "products of edge values agree with the model" {
   edges = samples.edges()
   for a in edges {

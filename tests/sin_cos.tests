@@ -43,6 +43,12 @@ test "tau is the number nearest to 2 pi" {
   expect "{tau}" == "6.2831853071795864769"
 }
 
+test "dividing radians by tau gives turns" {
+  radian = one.div(tau)
+  expect radian.units == 2_935_890_503_282_001_227
+  expect radian.sin().units == 15_522_399_902_203_605_026
+}
+
 test "sines and cosines are next to the values from Python's decimal module" {
   // Each row is an angle, and then its cosine and its sine rounded down, all in units.
   known: List<(i128, i128, i128)> = [

@@ -1,7 +1,7 @@
 import big { Integer }
 import json
 import random
-import sixtyfour { Fixed, max_value, min_value, one, unit, zero }
+import sixtyfour { Fixed, MathError, max_value, min_value, one, unit, zero }
 import ./model
 import ./samples
 
@@ -14,6 +14,28 @@ test "the extremes print in full" {
   expect "{unit}" == "0.00000000000000000005"
   expect "{min_value}" == "-9223372036854775808"
   expect "{max_value}" == "9223372036854775807.99999999999999999995"
+}
+
+test "a number prints as the closest of its shortest decimals" {
+  three_units = Fixed.from_units(3)
+  expect "{three_units}" == "0.00000000000000000016"
+  for last in 14..=18 {
+    expect Fixed.parse("0.000000000000000000{last}") == three_units
+  }
+}
+
+test "the rounding of 0.1 shows in ten times it" {
+  expect "{Fixed.from_int(10).mul(Fixed.parse("0.1"))}" == "1.0000000000000000002"
+}
+
+fn message_of(call: fn() -> Fixed fails MathError) -> Text {
+  _ = call() catch e { return "{e}" }
+  "it didn't fail"
+}
+
+test "a failure prints as a message" {
+  expect message_of(() => one.div(zero)) == "division by zero"
+  expect message_of(() => one.neg().sqrt()) == "the function isn't defined for that number"
 }
 
 test "a plus sign, padding and a bare point are accepted" {
