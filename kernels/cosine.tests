@@ -1,11 +1,7 @@
-import codec
-import sha256
+import ./helpers { digest }
 
-// A change to an entry's last bit shows in too few answers for samples to find, but it would still
-// split two peers. These are from tables that were worked out with Python's decimal module.
 test "the tables never change" {
-  expect codec.hex(sha256.sha256(cosines.map(entry => "{entry}").join(" ")))
-    == "957eaec0fd80ec346dc150228ab24313946f67a651aa88e5982fb1116673f2d1"
+  expect digest(cosines) == "957eaec0fd80ec346dc150228ab24313946f67a651aa88e5982fb1116673f2d1"
   expect sine_terms
     == Cubic { a: 14_488_038_916_154_245_685, b: 363_645_458_602_981, c: 2_738_217_788, d: 9818 }
   expect versine_terms

@@ -1,14 +1,8 @@
-import codec
-import sha256
+import ./helpers { digest }
 
-fn digest(entries: [Text]) -> Text { codec.hex(sha256.sha256(entries.join(" "))) }
-
-// A change to an entry's last bit shows in too few answers for samples to find, but it would still
-// split two peers. These digests are of tables that were worked out with Python's decimal module.
 test "the tables never change" {
-  expect digest(powers.map(entry => "{entry}"))
-    == "7b1a0770b30730e9d6cddf13626f32ec02fc44c51dcbeaeaa28724e01445da2e"
-  expect digest(coefficients.wide.map(entry => "{entry}"))
+  expect digest(powers) == "7b1a0770b30730e9d6cddf13626f32ec02fc44c51dcbeaeaa28724e01445da2e"
+  expect digest(coefficients.wide)
     == "b3ceed59be879e749a534865fcfcc0d29064d754b0418d758822e10c2e243558"
   expect coefficients.narrow == [6_240_837_187_258_404, 1_877_525_477_726, 508_359_958, 125_131, 28]
 }

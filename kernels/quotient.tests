@@ -1,4 +1,5 @@
 import big { Nat }
+import ./helpers { nat }
 
 // A remainder that's slightly wrong almost never changes a rounded quotient, so it's tested here.
 test "a step gives the exact quotient and remainder for edge words" {
@@ -23,5 +24,3 @@ test "a step gives the exact quotient and remainder for edge words" {
     }
   }
 }
-
-fn nat(n: U128) -> Nat { Nat.from_bytes(n.be_bytes()) }

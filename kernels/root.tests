@@ -1,4 +1,5 @@
 import random
+import ./helpers { nat }
 
 // `floor` allows for an error of 2^24, so this would fail well before any answer was wrong.
 test "the estimate is within its stated error" (seed: u64) {
@@ -9,5 +10,3 @@ test "the estimate is within its stated error" (seed: u64) {
     expect nat(estimate(m)).to_integer().sub(exact).magnitude.bit_length() <= 22
   }
 }
-
-fn nat(n: U128) -> Nat { Nat.from_bytes(n.be_bytes()) }

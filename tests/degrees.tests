@@ -2,7 +2,7 @@ import random { Rng }
 import sixtyfour { Fixed, heading, max_value, min_value, one, unit, zero }
 import u128 { U128 }
 import ./model
-import ./samples
+import ./samples { half }
 
 // In thousandths of a unit, as for angles in turns.
 const allowed_error = 600
@@ -29,7 +29,6 @@ test "whole numbers of right angles have exact sines and cosines" {
 
 // No number is a twelfth of a turn, so converting to turns first would miss these.
 test "the sine of 30 degrees and the cosine of 60 are exactly a half" {
-  half = Fixed.parse("0.5")
   expect Fixed.from_int(30).sin_degrees() == half and Fixed.from_int(60).cos_degrees() == half
   expect Fixed.from_int(210).sin_degrees() == half.neg()
   expect Fixed.from_int(-120).cos_degrees() == half.neg()

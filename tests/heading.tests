@@ -1,13 +1,11 @@
 import random
 import sixtyfour { Fixed, heading, min_value, unit, zero }
 import ./model
-import ./samples
+import ./samples { quarter }
 
 // In thousandths of a unit. Anything below 1000 would keep the rule, so this fails well before
 // that.
 const allowed_error = 750
-
-const quarter: Fixed = Fixed.from_units(1 << 62)
 
 fn whole_heading(x: Int, y: Int) -> Fixed { heading(Fixed.from_int(x), Fixed.from_int(y)) }
 

@@ -1,9 +1,7 @@
 import random
 import sixtyfour { Fixed, max_value, min_value, one, unit, zero }
 import ./model { outcome }
-import ./samples
-
-const half: Fixed = Fixed.from_units(1 << 63)
+import ./samples { half }
 
 test "whole numbers multiply exactly" {
   expect Fixed.from_int(-6).mul(Fixed.from_int(7)) == Fixed.from_int(-42)

@@ -1,11 +1,7 @@
 import random
 import sixtyfour { Fixed, max_value, min_value, one, rotate, rotate_degrees, unit, zero }
 import ./model
-import ./samples
-
-const eighth: Fixed = Fixed.from_units(1 << 61)
-const quarter: Fixed = Fixed.from_units(1 << 62)
-const half: Fixed = Fixed.from_units(1 << 63)
+import ./samples { eighth, half, quarter }
 
 fn agrees_with_model(x: Fixed, y: Fixed, angle: Fixed) -> Bool {
   (expected_x, expected_y) = model.rotate(x, y, angle.cos(), angle.sin())

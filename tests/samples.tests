@@ -4,6 +4,10 @@ import random { Rng }
 import sixtyfour { Fixed }
 import u128 { U128 }
 
+pub const eighth: Fixed = Fixed.from_units(1 << 61)
+pub const quarter: Fixed = Fixed.from_units(1 << 62)
+pub const half: Fixed = Fixed.from_units(1 << 63)
+
 // Returns every number whose two words are both at an edge.
 pub fn edges() -> List<Fixed> {
   words: List<u64> = [

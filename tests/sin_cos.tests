@@ -2,13 +2,11 @@ import random { Rng }
 import sixtyfour { Fixed, max_value, min_value, one, tau, unit, zero }
 import u128 { U128 }
 import ./model
-import ./samples
+import ./samples { quarter }
 
 // In thousandths of a unit. Anything below 1000 would keep the rule, so this fails well before
 // that.
 const allowed_error = 600
-
-const quarter: Fixed = Fixed.from_units(1 << 62)
 
 fn any_angle(edit rng: Rng) -> Fixed {
   Fixed.from_bits(U128 { high: u64.wrap(rng.between(-3, 3)), low: samples.any_word(edit rng) })
