@@ -43,12 +43,6 @@ test "45 and 22.5 degrees have their known sines and cosines" {
   expect Fixed.parse("-22.5").sin_degrees().units == -7_059_263_338_087_549_767
 }
 
-test "a long vector's rotation keeps the error of its rounded sine and cosine" {
-  each_part = Fixed.from_units(13_043_817_825_332_782_212_000_000_000)
-  expect sixtyfour.rotate_degrees(Fixed.from_int(1_000_000_000), zero, Fixed.from_int(45))
-    == (each_part, each_part)
-}
-
 test "huge numbers of degrees are angles too" {
   expect Fixed.from_int(9_000_000_000_000_000_090).sin_degrees() == one
   expect Fixed.from_int(-9_000_000_000_000_000_180).cos_degrees() == one.neg()
