@@ -127,19 +127,12 @@ fn repeated_halves() -> List<Vector> {
   points
 }
 
-// Returns how far the worse answer is from the truth, in thousandths of a unit, rounded up.
-pub fn circle_error(angle: Fixed, cosine: Fixed, sine: Fixed) -> Int {
-  point_error(units(angle).shl(extra_bits), cosine, sine)
-}
-
-// The same, for an angle in degrees.
-pub fn circle_error_degrees(degrees: Fixed, cosine: Fixed, sine: Fixed) -> Int {
-  angle = units(degrees).shl(extra_bits).div_rounded(Integer.from_int(360), :half_even)
-  point_error(angle else panic("360 isn't zero"), cosine, sine)
-}
-
-fn point_error(angle: Integer, cosine: Fixed, sine: Fixed) -> Int {
-  fraction = angle.sub(angle.shr(angle_places).shl(angle_places)).magnitude
+// Returns how far the worse answer is from the truth, in thousandths of a unit, rounded up. The
+// angle is in a measure that has `in_a_turn` to a turn.
+pub fn circle_error(angle: Fixed, in_a_turn: Int, cosine: Fixed, sine: Fixed) -> Int {
+  turns = units(angle).shl(extra_bits).div_rounded(Integer.from_int(in_a_turn), :half_even)
+    else panic("a turn isn't zero")
+  fraction = turns.sub(turns.shr(angle_places).shl(angle_places)).magnitude
   var point = Vector { x: Integer.from_int(1).shl(places), y: Integer.from_int(0) }
   for k, turn in halved_turns {
     if fraction.has_bit(angle_places - 1 - k) { point = point.times(turn) }
