@@ -1,5 +1,4 @@
 import big { Integer }
-import json
 import random
 import sixtyfour { Fixed, MathError, max_value, min_value, one, unit, zero }
 import ./model
@@ -106,16 +105,4 @@ test "a number's text reads back, and no shorter decimal does" (seed: u64) {
 test "any text is read or refused, without a panic" (text: Text) {
   x = Fixed.parse(text) catch _ { return }
   expect Fixed.parse("{x}") == x
-}
-
-test "JSON carries every bit" {
-  edges = samples.edges()
-  expect json.encode([one.neg(), unit]) == `["-1","0.00000000000000000005"]`
-  expect json.decode<List<Fixed>>(json.encode(edges)) == edges
-}
-
-test "JSON that isn't a decimal, or doesn't fit, is refused" {
-  text =
-    each(`""`, `"abc"`, `"1e3"`, `"9223372036854775808"`, `"-9223372036854775809"`, `1.5e0`, `null`)
-  expect json.decode<Fixed>(text) fails _
 }

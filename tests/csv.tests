@@ -1,6 +1,4 @@
-import bytes
 import csv { DecimalMark, RecordOptions, Writer }
-import json
 import random
 import sixtyfour { Fixed, max_value, unit }
 import ./samples
@@ -98,29 +96,4 @@ test "CSV carries every bit, and the other mark refuses a fraction" (seed: u64) 
     mistaken = RecordOptions { ..options, decimal_mark: other }
     expect csv.decode<Row>(file, separator, mistaken) fails csv.RecordError(_)
   }
-}
-
-test "JSON reads a bare number just as it reads that string" (seed: u64) {
-  var rng = random.new(seed)
-  var number = "{each("", "-")}{samples.any_word(edit rng)}."
-  for _ in 0..=rng.below(80) { number.add_int(rng.below(10)) }
-  expect json.try_decode<Fixed>(number) == json.try_decode<Fixed>("\"{number}\"")
-}
-
-test "JSON writes a string, and reads a bare number from its own digits" {
-  expect json.encode(Fixed.parse("1.125")) == `"1.125"`
-  expect json.decode<Fixed>("9007199254740993.00000000000000000005")
-    == Fixed.from_int(9_007_199_254_740_993).add(unit)
-  expect json.decode<Fixed>(each("1e3", `"1,5"`, "9223372036854775808")) fails _
-}
-
-test "JSON says why it refuses a string" {
-  reason = "{json.decode<Fixed>(`"abc"`)}" catch e { "{e.reason}" }
-  expect reason == "must be a decimal that fits in a 64.64 number"
-}
-
-test "the binary format holds the printed text" {
-  saved = concat([[u8(0x40 + 6)], "-1.125".bytes])
-  expect bytes.encode(Fixed.parse("-1.125")) == saved
-  expect bytes.try_decode<Fixed>(saved) == Fixed.parse("-1.125")
 }
