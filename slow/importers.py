@@ -52,12 +52,36 @@ RELEASES = {
     "read_back": (READ_BACK, "(read_back(a), read_back(b))"),
 }
 
+# There's a check for each of those, and for each `pub fn` and `pub proof fn`. The patterns below
+# would skip a declaration that they don't fit, so the checks are counted.
+CHECK_COUNT = 52
+
 # No importer can name these, and a copy of a recipe or of a true angle wouldn't be the same term.
 PRIVATE_WORDS = re.compile(r"recipe\(|is_near_\w+\(|is_at_\w+_exp2\(|is_too_few\(")
 
 # Each matches a declaration that's on one line, or that ends with a brace at the margin.
 SPEC = re.compile(r"^(?:pub )?(spec (?:fn|data) ([\w.]+)[^\n]*(?:\}|\{\n.*?\n\}))$", re.M | re.S)
 PUBLIC = re.compile(r"^pub (proof )?fn ([\w.]+)\((.*?)\)([^\n]*) \{\n(.*?)\n\}$", re.M | re.S)
+
+# These match a module's list of its parts, and an import of names from another of the package's.
+PARTS = re.compile(r"^part (?!of )(.*(?:\n +.*)*)", re.M)
+IMPORT = re.compile(r"^import (\.\S+) \{(.*?)\}", re.M | re.S)
+
+
+def source_of(module):
+    """Returns the text of a module and of all its parts."""
+    text = (PACKAGE / f"{module}.stet").read_text()
+    parts = " ".join(PARTS.findall(text)).replace(",", " ").split()
+    return text + "".join(source_of(Path(module).parent / part) for part in parts)
+
+
+def specs_in_scope(source):
+    """Returns the name and the definition of each word that a module declares or imports."""
+    specs = [(name, spec) for spec, name in SPEC.findall(source)]
+    for module, names in IMPORT.findall(source):
+        listed = re.findall(r"\w+", names)
+        specs += [(name, spec) for spec, name in SPEC.findall(source_of(module)) if name in listed]
+    return specs
 
 
 def is_used(name, code):
@@ -75,13 +99,20 @@ def copied_specs(code, specs):
         needed = used
 
 
+def without_self(code):
+    """Rewrites a method's clauses for a plain function, whose first parameter is `number`.
+
+    An importer can't add a method to Fixed, and only a method has `self`, or `@x` for `self.x`.
+    """
+    return re.sub(r"\bself\b", "number", code.replace("@", "self."))
+
+
 def restatements():
     """Yields each public function's name, and one that has the same claims and just calls it."""
-    files = ["sixtyfour.stet", "kernels/rounding.stet", "kernels/digits.stet"]
-    sources = [(PACKAGE / file).read_text() for file in files]
-    specs = [(name, spec) for source in sources for spec, name in SPEC.findall(source)]
-    functions = PUBLIC.findall(sources[0])
-    assert len(functions) == len(re.findall(r"^pub (proof )?fn ", sources[0], re.M))
+    source = source_of("sixtyfour")
+    specs = specs_in_scope(source)
+    functions = PUBLIC.findall(source)
+    assert len(functions) == len(re.findall(r"^pub (proof )?fn ", source, re.M))
 
     for proof, name, parameters, result, body in functions:
         # A line that's indented further, or that closes a block, continues the one above.
@@ -100,7 +131,7 @@ def restatements():
 
         head = f"pub {proof}fn restated({parameters.replace('self', 'self: Fixed')}){result}"
         code = "\n" + "\n".join([head + " {", *clauses, f"  {callee}({arguments})", "}\n"])
-        code = code.replace("@", "self.").replace("self", "number")
+        code = without_self(code)
         yield name, copied_specs(code, specs) + code
 
 
@@ -151,7 +182,9 @@ def main():
     parser.add_argument("--trust", metavar="TAR", help="import and trust this published release")
     options = parser.parse_args()
     names = options.names
-    chosen = [check for check in checks() if not names or check[0] in names]
+    every_check = list(checks())
+    assert len(every_check) == CHECK_COUNT, f"found {len(every_check)} checks"
+    chosen = [check for check in every_check if not names or check[0] in names]
     assert not names or len(chosen) == len(names), "no check has that name"
     with tempfile.TemporaryDirectory() as scratch:
         empty = Path(scratch, "empty")
