@@ -5,6 +5,10 @@
 
 pub module
 
+// The public proofs, which are mostly about how two calls compare.
+part laws/arithmetic, laws/angles, laws/vectors, laws/text
+
+// The private lemmas that those and the calls need.
 part proofs/sixtyfour
 
 import u128 { U128 }
@@ -51,18 +55,6 @@ pub const max_value: Fixed = Fixed { units: i128.max_value() }
 
 // The number nearest to 2 pi. Angles count turns, so divide radians by this.
 pub const tau: Fixed = Fixed { units: 115_904_311_329_233_965_478 }
-
-pub proof fn constants_have_their_values() {
-  claim zero.units == 0 and unit.units == 1 and one == Fixed.from_int(1)
-  claim min_value.units == -(1 << 127) and max_value.units == (1 << 127) - 1
-}
-
-// The claim that exp2 never decreases is stated with `<=`, so it means nothing without this.
-pub proof fn numbers_compare_by_value(a: Fixed, b: Fixed) {
-  claim (a == b) == (a.units == b.units)
-  claim (a < b) == (a.units < b.units)
-  claim (a <= b) == (a.units <= b.units)
-}
 
 // Whether a Fixed can hold this many units.
 spec fn fits(units: Int) -> Bool { -(1 << 127) <= units < 1 << 127 }
@@ -260,13 +252,6 @@ pub fn Fixed.log2(self) -> Fixed fails MathError {
   Fixed.from_bits(logarithm.log2(@bits()))
 }
 
-pub proof fn log2_of_a_power_of_two_is_exact(x: Fixed, n: Int) {
-  require -64 <= n < 63, x.units == 1 << (n + 64)
-  claim x.log2() == Fixed.from_int(n)
-
-  logarithm.recipe_is_exact(x.bits(), n + 64)
-}
-
 // Returns two to this power, to within one unit. It's exact for a whole power from -64 to 62, and
 // it never decreases as the power grows. A result that's too small to hold is zero.
 pub fn Fixed.exp2(self) -> Fixed fails MathError {
@@ -284,20 +269,6 @@ pub fn Fixed.exp2(self) -> Fixed fails MathError {
   if @floor() >= 63 { fail :overflow }
   proof exponential.recipe_is_near(@units)
   Fixed.from_bits(exponential.exp2(@floor(), u64.wrap(@units)))
-}
-
-pub proof fn exp2_never_decreases(a: Fixed, b: Fixed) {
-  require a <= b
-  claim if b.exp2() returns greater { a.exp2() <= greater }
-
-  if b.floor() < 63 { exponential.recipe_never_decreases(a.units, b.units) }
-}
-
-pub proof fn exp2_of_a_whole_number_is_exact(n: Int) {
-  require -64 <= n < 63
-  claim Fixed.from_int(n).exp2().units == 1 << (n + 64)
-
-  exponential.recipe_is_exact(n << 64, n)
 }
 
 // Returns the sine of this many turns, to within one unit. It never decreases from -0.25 to 0.25.
@@ -328,37 +299,6 @@ pub fn Fixed.cos(self) -> Fixed {
 
   proof cosine.recipe_is_near(@units)
   Fixed { units: cosine.of(u64.wrap(@units)) }
-}
-
-pub proof fn sine_never_decreases(a: Fixed, b: Fixed) {
-  require -(1 << 62) <= a.units <= b.units <= 1 << 62
-  claim a.sin() <= b.sin()
-
-  cosine.recipe_rises_to_peak(a.units - (1 << 62), b.units - (1 << 62))
-}
-
-// Whether two counts of units are the same angle, give or take whole turns.
-spec fn is_same_angle(a: Int, b: Int) -> Bool { (a - b).floor_mod(1 << 64) == 0 }
-
-pub proof fn whole_turns_change_nothing(a: Fixed, b: Fixed) {
-  require is_same_angle(a.units, b.units)
-  claim a.sin() == b.sin() and a.cos() == b.cos()
-}
-
-pub proof fn sine_and_cosine_mirror(angle: Fixed, mirrored: Fixed) {
-  require is_same_angle(mirrored.units, -angle.units)
-  claim mirrored.sin().units == -angle.sin().units and mirrored.cos() == angle.cos()
-
-  cosine.recipe_is_symmetric(angle.units)
-  cosine.recipe_is_symmetric(angle.units - (1 << 62))
-  cosine.recipe_is_symmetric(angle.units + (1 << 62))
-}
-
-pub proof fn sine_and_cosine_turn(angle: Fixed, turned: Fixed) {
-  require is_same_angle(turned.units, angle.units + (1 << 62))
-  claim turned.sin() == angle.cos() and turned.cos().units == -angle.sin().units
-
-  cosine.recipe_is_symmetric(angle.units - (1 << 62))
 }
 
 // Returns the sine of this many degrees, to within one unit. It never decreases from -90 to 90.
@@ -395,50 +335,6 @@ pub fn Fixed.cos_degrees(self) -> Fixed {
   Fixed { units: cosine.of_degrees(@floor(), u64.wrap(@units)) }
 }
 
-pub proof fn degrees_agree_with_turns(degrees: Fixed, angle: Fixed) {
-  require degrees.units == 360 * angle.units
-  claim degrees.sin_degrees() == angle.sin() and degrees.cos_degrees() == angle.cos()
-
-  // One step is for the cosine, and the other for the sine.
-  cosine.recipes_agree(angle.units)
-  cosine.recipes_agree(angle.units - (1 << 62))
-}
-
-pub proof fn sine_of_degrees_never_decreases(a: Fixed, b: Fixed) {
-  require -(90 << 64) <= a.units <= b.units <= 90 << 64
-  claim a.sin_degrees() <= b.sin_degrees()
-
-  cosine.degrees_recipe_rises_to_peak(a.units - (90 << 64), b.units - (90 << 64))
-}
-
-// Whether two counts of units of a degree are the same angle, give or take whole turns.
-spec fn is_same_in_degrees(a: Int, b: Int) -> Bool { (a - b).floor_mod(360 << 64) == 0 }
-
-pub proof fn whole_turns_change_nothing_in_degrees(a: Fixed, b: Fixed) {
-  require is_same_in_degrees(a.units, b.units)
-  claim a.sin_degrees() == b.sin_degrees() and a.cos_degrees() == b.cos_degrees()
-}
-
-pub proof fn sine_and_cosine_mirror_in_degrees(degrees: Fixed, mirrored: Fixed) {
-  require is_same_in_degrees(mirrored.units, -degrees.units)
-  claim mirrored.sin_degrees().units == -degrees.sin_degrees().units
-  claim mirrored.cos_degrees() == degrees.cos_degrees()
-
-  cosine.degrees_recipe_repeats(mirrored.units, -degrees.units)
-  cosine.degrees_recipe_repeats(mirrored.units - (90 << 64), -degrees.units - (90 << 64))
-  cosine.degrees_recipe_is_symmetric(degrees.units + (90 << 64))
-}
-
-pub proof fn sine_and_cosine_turn_in_degrees(degrees: Fixed, turned: Fixed) {
-  require is_same_in_degrees(turned.units, degrees.units + (90 << 64))
-  claim turned.sin_degrees() == degrees.cos_degrees()
-  claim turned.cos_degrees().units == -degrees.sin_degrees().units
-
-  cosine.degrees_recipe_repeats(turned.units, degrees.units + (90 << 64))
-  cosine.degrees_recipe_repeats(turned.units - (90 << 64), degrees.units)
-  cosine.degrees_recipe_is_symmetric(degrees.units - (90 << 64))
-}
-
 // Returns the angle at which (x, y) points, from -0.5 to 0.5 turns, to within one unit. Vectors
 // that point exactly the same way get the same bits.
 pub fn heading(x: Fixed, y: Fixed) -> Fixed fails MathError {
@@ -463,22 +359,6 @@ pub fn heading(x: Fixed, y: Fixed) -> Fixed fails MathError {
   Fixed.from_bits(negated_if(y.units < 0, U128 { low: from_x_axis }))
 }
 
-// Two vectors point the same way if their cross product is zero and their dot product is positive.
-pub proof fn heading_ignores_length(x: Fixed, y: Fixed, u: Fixed, v: Fixed) {
-  require x.units * v.units == y.units * u.units, x.units * u.units + y.units * v.units > 0
-  claim heading(x, y) == heading(u, v)
-
-  arctangent.recipe_ignores_length(x.units, y.units, u.units, v.units)
-}
-
-pub proof fn heading_mirrors_and_turns(x: Fixed, y: Fixed, minus_y: Fixed) {
-  require x != zero or y != zero, minus_y.units == -y.units
-  claim is_same_angle(heading(x, minus_y).units, -heading(x, y).units)
-  claim is_same_angle(heading(minus_y, x).units, heading(x, y).units + (1 << 62))
-
-  arctangent.recipe_is_symmetric(x.units, y.units)
-}
-
 // Returns the length of (x, y) or of (x, y, z). That's the largest number whose exact square
 // doesn't exceed the exact sum of their squares.
 pub fn length(x: Fixed, y: Fixed, z: Fixed = zero) -> Fixed fails MathError {
@@ -495,15 +375,6 @@ pub fn length(x: Fixed, y: Fixed, z: Fixed = zero) -> Fixed fails MathError {
 
   magnitude = hypotenuse.floor(x.magnitude(), y.magnitude(), z.magnitude()) else fail :overflow
   with_sign(false, magnitude) else fail :overflow
-}
-
-// Swapping, cycling and negating the parts reach every order and every choice of signs.
-pub proof fn length_ignores_order_and_signs(x: Fixed, y: Fixed, z: Fixed) {
-  claim if length(x, y, z) returns answer {
-    length(y, x, z) == answer and length(y, z, x) == answer
-  }
-
-  claim if length(x, y, z) returns answer and x != min_value { length(x.neg(), y, z) == answer }
 }
 
 // The parts of a rotated vector before they're rounded, in units of 2^-128.
@@ -570,87 +441,6 @@ inline fn rotate_with(x: Fixed, y: Fixed, c: Fixed, s: Fixed) -> (Fixed, Fixed) 
   (Fixed { units: new_x }, Fixed { units: new_y })
 }
 
-// This covers an overflow too, since that's the only way in which either can fail.
-pub proof fn rotation_in_degrees_agrees(x: Fixed, y: Fixed, degrees: Fixed, angle: Fixed) {
-  require degrees.units == 360 * angle.units
-  claim if rotate(x, y, angle) returns answer { rotate_degrees(x, y, degrees) == answer }
-  claim if rotate_degrees(x, y, degrees) returns answer { rotate(x, y, angle) == answer }
-
-  degrees_agree_with_turns(degrees, angle)
-}
-
-// These six leave out an answer of `min_value`, since its negative doesn't fit.
-pub proof fn rotation_mirrors(x: Fixed, y: Fixed, angle: Fixed, minus_y: Fixed, mirrored: Fixed) {
-  require minus_y.units == -y.units, is_same_angle(mirrored.units, -angle.units)
-  claim if rotate(x, y, angle) returns answer and answer.1 != min_value {
-    rotate(x, minus_y, mirrored) == (answer.0, answer.1.neg())
-  }
-
-  sine_and_cosine_mirror(angle, mirrored)
-  rotate_with_mirrors(x, y, angle.cos(), angle.sin(), minus_y, mirrored.sin())
-}
-
-pub proof fn rotation_turns_with_vector(x: Fixed, y: Fixed, angle: Fixed, minus_y: Fixed) {
-  require minus_y.units == -y.units
-  claim if rotate(x, y, angle) returns answer and answer.1 != min_value {
-    rotate(minus_y, x, angle) == (answer.1.neg(), answer.0)
-  }
-
-  rotate_with_turns_with_vector(x, y, angle.cos(), angle.sin(), minus_y)
-}
-
-pub proof fn rotation_turns_with_angle(x: Fixed, y: Fixed, angle: Fixed, turned: Fixed) {
-  require is_same_angle(turned.units, angle.units + (1 << 62))
-  claim if rotate(x, y, angle) returns answer and answer.1 != min_value {
-    rotate(x, y, turned) == (answer.1.neg(), answer.0)
-  }
-
-  sine_and_cosine_turn(angle, turned)
-  rotate_with_turns_with_angle(x, y, angle.cos(), angle.sin(), turned.cos())
-}
-
-pub proof fn rotation_mirrors_in_degrees(
-  x: Fixed,
-  y: Fixed,
-  degrees: Fixed,
-  minus_y: Fixed,
-  mirrored: Fixed,
-) {
-  require minus_y.units == -y.units, is_same_in_degrees(mirrored.units, -degrees.units)
-  claim if rotate_degrees(x, y, degrees) returns answer and answer.1 != min_value {
-    rotate_degrees(x, minus_y, mirrored) == (answer.0, answer.1.neg())
-  }
-
-  sine_and_cosine_mirror_in_degrees(degrees, mirrored)
-  (c, s) = (degrees.cos_degrees(), degrees.sin_degrees())
-  rotate_with_mirrors(x, y, c, s, minus_y, mirrored.sin_degrees())
-}
-
-pub proof fn rotation_turns_with_vector_in_degrees(
-  x: Fixed,
-  y: Fixed,
-  degrees: Fixed,
-  minus_y: Fixed,
-) {
-  require minus_y.units == -y.units
-  claim if rotate_degrees(x, y, degrees) returns answer and answer.1 != min_value {
-    rotate_degrees(minus_y, x, degrees) == (answer.1.neg(), answer.0)
-  }
-
-  rotate_with_turns_with_vector(x, y, degrees.cos_degrees(), degrees.sin_degrees(), minus_y)
-}
-
-pub proof fn rotation_turns_with_degrees(x: Fixed, y: Fixed, degrees: Fixed, turned: Fixed) {
-  require is_same_in_degrees(turned.units, degrees.units + (90 << 64))
-  claim if rotate_degrees(x, y, degrees) returns answer and answer.1 != min_value {
-    rotate_degrees(x, y, turned) == (answer.1.neg(), answer.0)
-  }
-
-  sine_and_cosine_turn_in_degrees(degrees, turned)
-  (c, s) = (degrees.cos_degrees(), degrees.sin_degrees())
-  rotate_with_turns_with_angle(x, y, c, s, turned.cos_degrees())
-}
-
 // A text cut into a sign, what comes before its first point, and what comes after that.
 spec data Written { is_negative: Bool, whole: List<u8>, fraction: List<u8> }
 
@@ -709,26 +499,6 @@ pub fn Fixed.parse(text: Str) -> Fixed fails ParseError {
 spec fn is_text_of(text: [u8], units: Int) -> Bool {
   decimal = written(text)
   decimal.is_decimal() and is_nearest(units, decimal.numerator(), decimal.denominator())
-}
-
-pub proof fn text_reads_back(x: Fixed) {
-  claim Fixed.parse(x.text()) == x
-
-  decimal = written(x.text().bytes)
-  fits_after_rounding(x.units, decimal.numerator(), decimal.denominator())
-}
-
-// No text that reads as this number has fewer digits after its point than the printed one.
-pub proof fn text_is_shortest(x: Fixed, other: Str) {
-  spec printed = written(x.text().bytes)
-  spec rival = written(other.bytes)
-
-  // No text that a program can hold is longer. Importers can only assume a limit that's written.
-  require other.size <= 1 << 48
-
-  claim if Fixed.parse(other) returns y and y == x { printed.fraction.size <= rival.fraction.size }
-
-  if is_text_of(other.bytes, x.units) { text_has_enough_places(rival, x) }
 }
 
 pub Fixed is Shown {
