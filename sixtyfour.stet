@@ -5,6 +5,9 @@
 
 pub module
 
+// The other calls, and the helpers that they share.
+part calls/angles, calls/vectors, calls/signs
+
 // The public proofs, which are mostly about how two calls compare.
 part laws/arithmetic, laws/angles, laws/vectors, laws/text
 
@@ -271,176 +274,6 @@ pub fn Fixed.exp2(self) -> Fixed fails MathError {
   Fixed.from_bits(exponential.exp2(@floor(), u64.wrap(@units)))
 }
 
-// Returns the sine of this many turns, to within one unit. It never decreases from -0.25 to 0.25.
-pub fn Fixed.sin(self) -> Fixed {
-  claim never allocates
-  claim never frees
-  claim never panics
-  claim result.units == cosine.recipe(@units - (1 << 62))
-  claim -one.units <= result.units <= one.units
-
-  // It's at most 0.8 of a unit from the true sine, which is the cosine of a quarter turn less.
-  claim is_near_cosine(result.units, @units - (1 << 62))
-
-  proof cosine.recipe_is_near(@units - (1 << 62))
-  Fixed { units: cosine.of(u64.wrap(@units) -% quarter_turn) }
-}
-
-// Returns the cosine of this many turns, to within one unit.
-pub fn Fixed.cos(self) -> Fixed {
-  claim never allocates
-  claim never frees
-  claim never panics
-  claim result.units == cosine.recipe(@units)
-  claim -one.units <= result.units <= one.units
-
-  // It's at most 0.8 of a unit from the true cosine.
-  claim is_near_cosine(result.units, @units)
-
-  proof cosine.recipe_is_near(@units)
-  Fixed { units: cosine.of(u64.wrap(@units)) }
-}
-
-// Returns the sine of this many degrees, to within one unit. It never decreases from -90 to 90.
-pub fn Fixed.sin_degrees(self) -> Fixed {
-  claim never allocates
-  claim never frees
-  claim never panics
-  claim result.units == cosine.degrees_recipe(@units - (90 << 64))
-  claim -one.units <= result.units <= one.units
-
-  // It's at most 0.8 of a unit from the true sine, which is the cosine of 90 degrees less.
-  claim is_near_cosine_of_degrees(result.units, @units - (90 << 64))
-
-  proof cosine.degrees_recipe_is_near(@units - (90 << 64))
-
-  // Whole turns come off first, so that the least numbers have room to lose 90.
-  (whole, fraction) = (@floor() % 360 - 90, u64.wrap(@units))
-  proof cosine.degrees_recipe_repeats(whole * (1 << 64) + fraction, @units - (90 << 64))
-  Fixed { units: cosine.of_degrees(whole, fraction) }
-}
-
-// Returns the cosine of this many degrees, to within one unit.
-pub fn Fixed.cos_degrees(self) -> Fixed {
-  claim never allocates
-  claim never frees
-  claim never panics
-  claim result.units == cosine.degrees_recipe(@units)
-  claim -one.units <= result.units <= one.units
-
-  // It's at most 0.8 of a unit from the true cosine.
-  claim is_near_cosine_of_degrees(result.units, @units)
-
-  proof cosine.degrees_recipe_is_near(@units)
-  Fixed { units: cosine.of_degrees(@floor(), u64.wrap(@units)) }
-}
-
-// Returns the angle at which (x, y) points, from -0.5 to 0.5 turns, to within one unit. Vectors
-// that point exactly the same way get the same bits.
-pub fn heading(x: Fixed, y: Fixed) -> Fixed fails MathError {
-  claim never allocates
-  claim never frees
-  claim never panics
-  claim if x == zero and y == zero { fails :out_of_domain } else { succeeds }
-  claim if succeeds { result.units == arctangent.recipe(x.units, y.units) }
-
-  // It's at most 0.8 of a unit from the true angle, and is on the same side of the x axis.
-  claim if succeeds { is_near_heading(result.units, x.units, y.units) }
-  claim if succeeds {
-    if y.units < 0 { -(1 << 63) <= result.units <= 0 } else { 0 <= result.units <= 1 << 63 }
-  }
-
-  if x == zero and y == zero { fail :out_of_domain }
-  proof arctangent.recipe_is_near(x.units, y.units)
-
-  // Mirroring one quadrant's answer into the others makes the symmetries exact.
-  acute = arctangent.of(x.magnitude(), y.magnitude())
-  from_x_axis = if x.units < 0 { 2 * quarter_turn - acute } else { acute }
-  Fixed.from_bits(negated_if(y.units < 0, U128 { low: from_x_axis }))
-}
-
-// Returns the length of (x, y) or of (x, y, z). That's the largest number whose exact square
-// doesn't exceed the exact sum of their squares.
-pub fn length(x: Fixed, y: Fixed, z: Fixed = zero) -> Fixed fails MathError {
-  spec sum = x.units * x.units + y.units * y.units + z.units * z.units
-
-  claim never allocates
-  claim never frees
-  claim never panics
-  claim if sum < 1 << 254 { succeeds } else { fails :overflow }
-  claim if succeeds {
-    result.units >= 0
-      and result.units * result.units <= sum < (result.units + 1) * (result.units + 1)
-  }
-
-  magnitude = hypotenuse.floor(x.magnitude(), y.magnitude(), z.magnitude()) else fail :overflow
-  with_sign(false, magnitude) else fail :overflow
-}
-
-// The parts of a rotated vector before they're rounded, in units of 2^-128.
-spec fn exact_rotation(x: Fixed, y: Fixed, c: Fixed, s: Fixed) -> (Int, Int) {
-  (x.units * c.units - y.units * s.units, x.units * s.units + y.units * c.units)
-}
-
-// Returns (x, y) turned about the origin by this many turns. Each part is worked out exactly from
-// the angle's `cos` and `sin`, and is then rounded as a product is.
-pub fn rotate(x: Fixed, y: Fixed, angle: Fixed) -> (Fixed, Fixed) fails MathError {
-  spec exact = exact_rotation(x, y, angle.cos(), angle.sin())
-
-  claim never allocates
-  claim never frees
-  claim never panics
-  claim if nearest_fits(exact.0, 1 << 64) and nearest_fits(exact.1, 1 << 64) {
-    succeeds
-      and is_nearest(result.0.units, exact.0, 1 << 64)
-      and is_nearest(result.1.units, exact.1, 1 << 64)
-  } else {
-    fails :overflow
-  }
-
-  rotate_with(x, y, angle.cos(), angle.sin())
-}
-
-// Returns (x, y) turned about the origin by this many degrees. It's `rotate`, with the angle's
-// `cos_degrees` and `sin_degrees`.
-pub fn rotate_degrees(x: Fixed, y: Fixed, degrees: Fixed) -> (Fixed, Fixed) fails MathError {
-  spec exact = exact_rotation(x, y, degrees.cos_degrees(), degrees.sin_degrees())
-
-  claim never allocates
-  claim never frees
-  claim never panics
-  claim if nearest_fits(exact.0, 1 << 64) and nearest_fits(exact.1, 1 << 64) {
-    succeeds
-      and is_nearest(result.0.units, exact.0, 1 << 64)
-      and is_nearest(result.1.units, exact.1, 1 << 64)
-  } else {
-    fails :overflow
-  }
-
-  rotate_with(x, y, degrees.cos_degrees(), degrees.sin_degrees())
-}
-
-spec fn is_within_one(x: Fixed) -> Bool { -one.units <= x.units <= one.units }
-
-// Rotates by the angle whose cosine is c and whose sine is s.
-inline fn rotate_with(x: Fixed, y: Fixed, c: Fixed, s: Fixed) -> (Fixed, Fixed) fails MathError {
-  spec exact = exact_rotation(x, y, c, s)
-
-  proved require is_within_one(c), is_within_one(s)
-
-  claim if nearest_fits(exact.0, 1 << 64) and nearest_fits(exact.1, 1 << 64) {
-    succeeds
-      and is_nearest(result.0.units, exact.0, 1 << 64)
-      and is_nearest(result.1.units, exact.1, 1 << 64)
-  } else {
-    fails :overflow
-  }
-
-  new_x = products.nearest_sum(x.units, c.units, y.units, -s.units) else fail :overflow
-  new_y = products.nearest_sum(x.units, s.units, y.units, c.units) else fail :overflow
-  (Fixed { units: new_x }, Fixed { units: new_y })
-}
-
 // A text cut into a sign, what comes before its first point, and what comes after that.
 spec data Written { is_negative: Bool, whole: List<u8>, fraction: List<u8> }
 
@@ -546,30 +379,3 @@ pub Fixed is FromText {
 }
 
 fn is_digits(text: [u8]) -> Bool { text.all(byte => byte.is_digit()) }
-
-// Returns the number that has this sign and this many units, or none if it doesn't fit.
-inline fn with_sign(is_negative: Bool, magnitude: U128) -> Fixed? {
-  spec units = if is_negative { -magnitude.value() } else { magnitude.value() }
-
-  claim if fits(units) { result is some(x) and x.units == units } else { result is none }
-
-  largest = max_value.bits().wrapping_add(U128 { low: u64(is_negative) })
-  if largest.less(magnitude) { return none }
-  Fixed.from_bits(negated_if(is_negative, magnitude))
-}
-
-// Returns the count of units without its sign. Unlike `abs`, this has room for `min_value`.
-inline fn Fixed.magnitude(self) -> U128 {
-  claim result.value() == max(@units, -@units)
-
-  negated_if(@units < 0, @bits())
-}
-
-// Negates in two's complement. It has no branch, since signs are hard to predict.
-inline fn negated_if(is_negated: Bool, bits: U128) -> U128 {
-  claim result.value()
-    == if is_negated and bits != u128.zero { (1 << 128) - bits.value() } else { bits.value() }
-
-  mask = u128.wrap(-Int(is_negated))
-  bits.bit_xor(mask).wrapping_sub(mask)
-}
