@@ -64,22 +64,7 @@ pub fn Fixed.mul(self, other: Fixed) -> Fixed fails MathError {
     fails :overflow
   }
 
-  // This is long multiplication on two words. Only the high words are signed, so it needs no
-  // branch on the signs. Adding half a unit to the lowest product rounds to nearest, with ties up.
-  (a_high, a_low) = (@floor(), u64.wrap(@units))
-  (b_high, b_low) = (other.floor(), u64.wrap(other.units))
-  lowest = u128.mul_wide(a_low, b_low).wrapping_add(U128 { low: 1 << 63 })
-  first_cross = products.multiply_add(a_high, b_low, lowest.high)
-  second_cross = products.multiply_add(b_high, a_low, u64.wrap(first_cross))
-  highest = i128(a_high) * b_high + (first_cross >> 64) + (second_cross >> 64)
-
-  prove @units * other.units + (1 << 63)
-    == highest * (1 << 128) + u64.wrap(second_cross) * (1 << 64) + lowest.low
-  prove nearest_fits(@units * other.units, 1 << 64) == (-(1 << 63) <= highest < 1 << 63)
-  whole = Int.of(highest) else fail :overflow
-  var fraction = u64.wrap(second_cross)
-  if lowest.low == 0 { fraction &= ~1 }  // It was a tie, so an odd answer goes back down.
-  Fixed { units: (i128(whole) << 64) + fraction }
+  Fixed { units: products.nearest(@units, other.units) else fail :overflow }
 }
 
 // Returns the number that's nearest to the true quotient. A tie goes to the even one.
