@@ -48,6 +48,16 @@ spec fn exact_rotation(x: Fixed, y: Fixed, c: Fixed, s: Fixed) -> (Int, Int) {
   (x.units * c.units - y.units * s.units, x.units * s.units + y.units * c.units)
 }
 
+// Whether each of those parts rounds to a number that fits.
+spec fn both_fit(exact: (Int, Int)) -> Bool {
+  nearest_fits(exact.0, 1 << 64) and nearest_fits(exact.1, 1 << 64)
+}
+
+// Whether each part of `rounded` is the nearest number to that of `exact`, with ties to even.
+spec fn both_are_nearest(rounded: (Fixed, Fixed), exact: (Int, Int)) -> Bool {
+  is_nearest(rounded.0.units, exact.0, 1 << 64) and is_nearest(rounded.1.units, exact.1, 1 << 64)
+}
+
 // Returns (x, y) turned about the origin by this many turns. Each part is worked out exactly from
 // the angle's `cos` and `sin`, and is then rounded as a product is.
 pub fn rotate(x: Fixed, y: Fixed, angle: Fixed) -> (Fixed, Fixed) fails MathError {
@@ -56,13 +66,7 @@ pub fn rotate(x: Fixed, y: Fixed, angle: Fixed) -> (Fixed, Fixed) fails MathErro
   claim never allocates
   claim never frees
   claim never panics
-  claim if nearest_fits(exact.0, 1 << 64) and nearest_fits(exact.1, 1 << 64) {
-    succeeds
-      and is_nearest(result.0.units, exact.0, 1 << 64)
-      and is_nearest(result.1.units, exact.1, 1 << 64)
-  } else {
-    fails :overflow
-  }
+  claim if both_fit(exact) { succeeds and both_are_nearest(result, exact) } else { fails :overflow }
 
   rotate_with(x, y, angle.cos(), angle.sin())
 }
@@ -75,13 +79,7 @@ pub fn rotate_degrees(x: Fixed, y: Fixed, degrees: Fixed) -> (Fixed, Fixed) fail
   claim never allocates
   claim never frees
   claim never panics
-  claim if nearest_fits(exact.0, 1 << 64) and nearest_fits(exact.1, 1 << 64) {
-    succeeds
-      and is_nearest(result.0.units, exact.0, 1 << 64)
-      and is_nearest(result.1.units, exact.1, 1 << 64)
-  } else {
-    fails :overflow
-  }
+  claim if both_fit(exact) { succeeds and both_are_nearest(result, exact) } else { fails :overflow }
 
   rotate_with(x, y, degrees.cos_degrees(), degrees.sin_degrees())
 }
@@ -94,13 +92,7 @@ inline fn rotate_with(x: Fixed, y: Fixed, c: Fixed, s: Fixed) -> (Fixed, Fixed) 
 
   proved require is_within_one(c), is_within_one(s)
 
-  claim if nearest_fits(exact.0, 1 << 64) and nearest_fits(exact.1, 1 << 64) {
-    succeeds
-      and is_nearest(result.0.units, exact.0, 1 << 64)
-      and is_nearest(result.1.units, exact.1, 1 << 64)
-  } else {
-    fails :overflow
-  }
+  claim if both_fit(exact) { succeeds and both_are_nearest(result, exact) } else { fails :overflow }
 
   new_x = products.nearest_sum(x.units, c.units, y.units, -s.units) else fail :overflow
   new_y = products.nearest_sum(x.units, s.units, y.units, c.units) else fail :overflow

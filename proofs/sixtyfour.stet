@@ -25,8 +25,7 @@ proof fn rounding_mirrors(units: Int, n: Int) {
 proof fn nearest_is_rotation(x: Fixed, y: Fixed, c: Fixed, s: Fixed, new_x: Fixed, new_y: Fixed) {
   spec exact = exact_rotation(x, y, c, s)
 
-  require is_within_one(c), is_within_one(s)
-  require is_nearest(new_x.units, exact.0, 1 << 64), is_nearest(new_y.units, exact.1, 1 << 64)
+  require is_within_one(c), is_within_one(s), both_are_nearest((new_x, new_y), exact)
 
   claim rotate_with(x, y, c, s) == (new_x, new_y)
 
