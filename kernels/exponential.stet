@@ -16,12 +16,12 @@ part proofs/exponential, proofs/exponential_error
 import big { Nat }
 import u128 { U128 }
 import ./bounds { is_near, pow2_is_power }
-import ./powers as laws { Ratio, is_at_least_exp2, is_at_most_exp2, ratio }
+import ./powers { Ratio, is_at_least_exp2, is_at_most_exp2, ratio }
 import ./proofs/polynomials
 import ./series
 
 // Entry i is 2^(i / 256), in units of 2^-127.
-const powers: [U128; 256] = power_table()
+const step_powers: [U128; 256] = power_table()
 
 // The coefficient of t^k is (ln 2 / 256)^k / k!, in units of 2^-136. Those of t^1 to t^7 need two
 // words, those of t^8 to t^12 fit in one, and the rest are too small to count.
@@ -45,7 +45,7 @@ pub spec fn recipe(units: Int) -> Int {
 spec fn mantissa_recipe(fraction: Int) -> Int {
   require 0 <= fraction < 1 << 64
 
-  power = powers[fraction / (1 << 56)].value()
+  power = step_powers[fraction / (1 << 56)].value()
   power + gain_recipe(power, growth_recipe(fraction % (1 << 56) * 256, 0)) / 256
 }
 
@@ -88,7 +88,7 @@ pub inline fn exp2(whole: Int, fraction: u64) -> U128 {
 inline fn mantissa(fraction: u64) -> U128 {
   claim result.value() == mantissa_recipe(fraction)
 
-  power = powers[fraction >> 56]
+  power = step_powers[fraction >> 56]
   growth = polynomial(fraction <<% 8)
   proof {
     prove fraction <<% 8 == fraction % (1 << 56) * 256

@@ -1,9 +1,9 @@
 // Says what a true angle is, for the claims about sines, cosines and headings.
 //
-// An angle is seldom a fraction, but its binary digits can be defined with integers alone. The
-// first is 1 if the vector points into the lower half of the plane. Squaring it as a complex number
-// doubles its angle, which brings up the next digit. The integers grow far too large to work out,
-// but a proof never has to. Keep constant vectors out of `points_at`, or the prover will try.
+// An angle is seldom a fraction, but its bits can be defined with integers alone. The first is 1 if
+// the vector points into the lower half of the plane. Squaring it as a complex number doubles its
+// angle, which brings up the next bit. The integers grow far too large to work out, but a proof
+// never has to. Keep constant vectors out of `points_at`, or the prover will try.
 
 part proofs/turns, proofs/small_turns
 
@@ -26,13 +26,13 @@ pub spec fn Vector.norm(self) -> Int { @x * @x + @y * @y }
 spec fn Vector.is_past_half(self) -> Bool { @y < 0 or (@y == 0 and @x < 0) }
 
 // That angle in units of 2^-count turns, rounded down.
-spec fn digits(v: Vector, count: Int) -> Int {
+spec fn angle_bits(v: Vector, count: Int) -> Int {
   opaque
 
   decreases count
 
   if count <= 0 { return 0 }
-  (if v.is_past_half() { 1 << (count - 1) } else { 0 }) + digits(v.times(v), count - 1)
+  (if v.is_past_half() { 1 << (count - 1) } else { 0 }) + angle_bits(v.times(v), count - 1)
 }
 
 // Whether the vector's angle, rounded down, is within `gap` of `angle`, give or take whole turns.
@@ -40,7 +40,7 @@ spec fn digits(v: Vector, count: Int) -> Int {
 pub spec fn Vector.points_at(self, angle: Int, gap: Int) -> Bool {
   opaque
 
-  not @is_zero() and (digits(self, 256) - angle + gap).floor_mod(1 << 256) <= 2 * gap
+  not @is_zero() and (angle_bits(self, 256) - angle + gap).floor_mod(1 << 256) <= 2 * gap
 }
 
 // Whether a heading, in units, is within 0.8 of a unit of the true angle of (x, y).

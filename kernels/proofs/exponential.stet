@@ -33,7 +33,7 @@ proof fn mantissa_fits(fraction: Int) {
   claim 0 <= mantissa_recipe(fraction) < (1 << 128) - (1 << 62)
 
   (i, t) = (fraction / (1 << 56), fraction % (1 << 56) * 256)
-  power = powers[i].value()
+  power = step_powers[i].value()
   most = growth_recipe(last_t(), 0)
   growth_fits(t, 0)
   gain_is_near(power, growth_recipe(t, 0))

@@ -81,7 +81,7 @@ proof fn unit_power_is_right() {
   claim is_at_most_exp2(unit_power(0), ratio(1, 1 << 64))
   claim is_at_least_exp2(unit_power(1), ratio(1, 1 << 64))
 
-  laws.seen_is_between(unit_power(0), 1, 64, unit_power(1))
+  powers.seen_is_between(unit_power(0), 1, 64, unit_power(1))
 }
 
 proof fn curve_grows_with_power(n: Int) {
@@ -126,8 +126,8 @@ proof fn curve_is_near(n: Int) {
   curve_is_near(n - 1)
   curve_grows_with_power(n - 1)
   unit_power_is_right()
-  laws.lower_bounds_multiply(curve(n - 1, -16), before, unit_power(0), unit, curve(n, -16), now)
-  laws.upper_bounds_multiply(curve(n - 1, 10), before, unit_power(1), unit, curve(n, 10), now)
+  powers.lower_bounds_multiply(curve(n - 1, -16), before, unit_power(0), unit, curve(n, -16), now)
+  powers.upper_bounds_multiply(curve(n - 1, 10), before, unit_power(1), unit, curve(n, 10), now)
 }
 
 // The rounded polynomial is at most 16 units of 2^-136 too high, and 22 too low.
@@ -146,13 +146,13 @@ proof fn growth_is_near(n: Int) {
   // The slack of a part of a step is no more than that of a whole one.
   curve_is_moved(n, -16)
   curve_is_moved(n, 10)
-  laws.lower_bound_loosens(curve(n, -16), e, ratio(factor - 16, 1 << 136), e)
-  laws.upper_bound_loosens(curve(n, 10), e, ratio(factor + 22, 1 << 136), e)
+  powers.lower_bound_loosens(curve(n, -16), e, ratio(factor - 16, 1 << 136), e)
+  powers.upper_bound_loosens(curve(n, 10), e, ratio(factor + 22, 1 << 136), e)
 }
 
 // Every entry of the table is correctly rounded.
 proof fn power_is_near(i: Int) {
-  spec power = powers[i].value()
+  spec power = step_powers[i].value()
   spec low = ratio(2 * power - 1, 1 << 128)
   spec high = ratio(2 * power + 1, 1 << 128)
 
@@ -162,22 +162,22 @@ proof fn power_is_near(i: Int) {
   claim is_at_most_exp2(low, ratio(i, 256)) and is_at_least_exp2(high, ratio(i, 256))
 
   prove every j in 0..256 {
-    laws.is_seen_between(
-      ratio(2 * powers[j].value() - 1, 1 << 128),
+    powers.is_seen_between(
+      ratio(2 * step_powers[j].value() - 1, 1 << 128),
       j,
       8,
-      ratio(2 * powers[j].value() + 1, 1 << 128),
+      ratio(2 * step_powers[j].value() + 1, 1 << 128),
     )
   }
 
-  laws.seen_is_between(low, i, 8, high)
+  powers.seen_is_between(low, i, 8, high)
 }
 
 // The mantissa before it's rounded down, in units of 2^-135.
 spec fn long_mantissa(fraction: Int) -> Int {
   require 0 <= fraction < 1 << 64
 
-  power = powers[fraction / (1 << 56)].value()
+  power = step_powers[fraction / (1 << 56)].value()
   power * 256 + gain_recipe(power, growth_recipe(fraction % (1 << 56) * 256, 0))
 }
 
@@ -200,14 +200,14 @@ proof fn mantissa_is_near(fraction: Int) {
 
   (low, high, e) = (moved(long, -768), moved(long, 768), ratio(fraction, 1 << 64))
   (i, n) = (fraction / (1 << 56), fraction % (1 << 56))
-  (power, growth) = (powers[i].value(), growth_recipe(n * 256, 0))
+  (power, growth) = (step_powers[i].value(), growth_recipe(n * 256, 0))
   power_is_near(i)
   growth_is_near(n)
   growth_fits(n * 256, 0)
   gain_is_near(power, growth)
   factor = (1 << 136) + growth
   (step, rest) = (ratio(i, 256), ratio(n, 1 << 64))
-  laws.lower_bounds_multiply(
+  powers.lower_bounds_multiply(
     ratio(2 * power - 1, 1 << 128),
     step,
     ratio(factor - 16, 1 << 136),
@@ -215,7 +215,7 @@ proof fn mantissa_is_near(fraction: Int) {
     low,
     e,
   )
-  laws.upper_bounds_multiply(
+  powers.upper_bounds_multiply(
     ratio(2 * power + 1, 1 << 128),
     step,
     ratio(factor + 22, 1 << 136),
@@ -237,7 +237,7 @@ pub proof fn recipe_is_near(units: i128) {
 
   whole = units >> 64
   if whole < -65 {
-    laws.upper_bound_loosens(ratio(1, 1 << 65), ratio(-65, 1), high, e)
+    powers.upper_bound_loosens(ratio(1, 1 << 65), ratio(-65, 1), high, e)
     return
   }
 
@@ -250,7 +250,7 @@ pub proof fn recipe_is_near(units: i128) {
 
   // The recipe gives the nearest count of that unit.
   last_rounding_is_near(long, u128.pow2(62 - whole))
-  laws.whole_exponent(71, 71 - whole)
+  powers.whole_exponent(71, 71 - whole)
   scaling_keeps_near(long, fraction, whole, place, recipe(units))
 }
 
@@ -269,8 +269,8 @@ proof fn scaling_keeps_near(long: Int, fraction: Int, whole: Int, place: Int, ro
   claim is_at_most_exp2(low, e) and is_at_least_exp2(high, e)
 
   part = ratio(fraction, 1 << 64)
-  laws.lower_bounds_multiply(moved(long, -768), part, scale, shift, low, e)
-  laws.upper_bounds_multiply(moved(long, 768), part, scale, shift, high, e)
+  powers.lower_bounds_multiply(moved(long, -768), part, scale, shift, low, e)
+  powers.upper_bounds_multiply(moved(long, 768), part, scale, shift, high, e)
 }
 
 pub proof fn recipe_is_exact(units: i128, whole: Int) {
@@ -313,8 +313,15 @@ proof fn errors_are_outgrown(fraction: Int, long: Int, next_long: Int) {
   unit_power_is_right()
 
   // Even the least that this mantissa could be grows past the most that it could be.
-  laws.lower_bounds_multiply(moved(long, -768), now, unit_power(0), ratio(1, 1 << 64), grown, next)
-  laws.bounds_are_in_order(grown, next, moved(next_long, 768))
+  powers.lower_bounds_multiply(
+    moved(long, -768),
+    now,
+    unit_power(0),
+    ratio(1, 1 << 64),
+    grown,
+    next,
+  )
+  powers.bounds_are_in_order(grown, next, moved(next_long, 768))
   numerators_are_in_order(grown, moved(next_long, 768))
 }
 

@@ -75,11 +75,11 @@ proof fn rise_is_enough(a: Int, rise: Int) {
   claim is_at_most_exp2(ratio(a + 1, a), fine(rise))
 
   count = rise / (1 << 432)
-  laws.seen_is_at_most(ratio((1 << 231) + ln_two_floor(), 1 << 231), 1, 151)
-  laws.line_stays_below(1 << 231, ln_two_floor(), ratio(1, 1 << 151), count)
+  powers.seen_is_at_most(ratio((1 << 231) + ln_two_floor(), 1 << 231), 1, 151)
+  powers.line_stays_below(1 << 231, ln_two_floor(), ratio(1, 1 << 151), count)
   mul_monotonic(rise - (1 << 432), count << 432, a)
   line = ratio((1 << 231) + count * ln_two_floor(), 1 << 231)
-  laws.lower_bound_loosens(line, ratio(count, 1 << 151), ratio(a + 1, a), fine(rise))
+  powers.lower_bound_loosens(line, ratio(count, 1 << 151), ratio(a + 1, a), fine(rise))
 }
 
 // In the same way, 2^-e is at least 1 - e ln 2.
@@ -88,11 +88,11 @@ proof fn rise_is_not_too_much(a: Int, rise: Int) {
   claim is_at_least_exp2(ratio(a + 1, a), fine(rise))
 
   count = (rise + (1 << 432)) / (1 << 432)
-  laws.seen_is_at_most(ratio((1 << 231) - ln_two_floor() - 1, 1 << 231), -1, 151)
-  laws.line_stays_below(1 << 231, -ln_two_floor() - 1, ratio(-1, 1 << 151), count)
+  powers.seen_is_at_most(ratio((1 << 231) - ln_two_floor() - 1, 1 << 231), -1, 151)
+  powers.line_stays_below(1 << 231, -ln_two_floor() - 1, ratio(-1, 1 << 151), count)
   mul_monotonic(count << 432, rise + (1 << 432), a + 1)
   line = ratio((1 << 231) - count * (ln_two_floor() + 1), 1 << 231)
-  laws.lower_bound_loosens(line, ratio(-count, 1 << 151), ratio(a, a + 1), fine(-rise))
+  powers.lower_bound_loosens(line, ratio(-count, 1 << 151), ratio(a, a + 1), fine(-rise))
 }
 
 proof fn curve_rises_with_logarithm(t: Int) {
@@ -163,8 +163,15 @@ proof fn rises_add_up(t: Int, low: Int, next_low: Int, high: Int, next_high: Int
   claim is_at_least_exp2(reduced(t + 1), fine(next_low))
 
   (now, next) = (reduced(t), reduced(t + 1))
-  laws.lower_bounds_multiply(now, fine(high), factor, fine(next_high - high), next, fine(next_high))
-  laws.upper_bounds_multiply(now, fine(low), factor, fine(next_low - low), next, fine(next_low))
+  powers.lower_bounds_multiply(
+    now,
+    fine(high),
+    factor,
+    fine(next_high - high),
+    next,
+    fine(next_high),
+  )
+  powers.upper_bounds_multiply(now, fine(low), factor, fine(next_low - low), next, fine(next_low))
 }
 
 // A count of the sum's units.
@@ -183,10 +190,10 @@ proof fn sum_is_near(t: Int) {
   rounding_loses_little(t, 0)
   curve_is_moved(t, 5)
   curve_is_moved(t, -3)
-  laws.upper_bound_loosens(reduced(t), fine(curve(t, -3)), reduced(t), coarse(sum - 11))
-  laws.lower_bound_loosens(reduced(t), fine(curve(t, 5)), reduced(t), coarse(sum + 13))
-  laws.seen_is_at_most(reduced(1), 1, 71)
-  laws.lower_bounds_multiply(
+  powers.upper_bound_loosens(reduced(t), fine(curve(t, -3)), reduced(t), coarse(sum - 11))
+  powers.lower_bound_loosens(reduced(t), fine(curve(t, 5)), reduced(t), coarse(sum + 13))
+  powers.seen_is_at_most(reduced(1), 1, 71)
+  powers.lower_bounds_multiply(
     reduced(t),
     coarse(sum + 13),
     reduced(1),
@@ -199,8 +206,8 @@ proof fn sum_is_near(t: Int) {
 // Whether squaring shows that an entry's logarithm, less its half unit, is within 1 of the truth.
 spec fn is_seen_near(step: Step) -> Bool {
   step.reciprocal > 0
-    and laws.is_seen_at_most(ratio(1 << 63, step.reciprocal), step.logarithm.value() - 63, 71)
-    and laws.is_seen_at_most(ratio(step.reciprocal, 1 << 63), 65 - step.logarithm.value(), 71)
+    and powers.is_seen_at_most(ratio(1 << 63, step.reciprocal), step.logarithm.value() - 63, 71)
+    and powers.is_seen_at_most(ratio(step.reciprocal, 1 << 63), 65 - step.logarithm.value(), 71)
 }
 
 // If an entry is wrong, the prover searches here for many minutes before it gives up. The test of
@@ -218,8 +225,8 @@ proof fn entry_is_near(step: Step) {
 
   claim is_at_most_exp2(start, coarse(entry + 1)) and is_at_least_exp2(start, coarse(entry - 1))
 
-  laws.seen_is_at_most(start, entry + 1, 71)
-  laws.seen_is_at_most(ratio(start.d, start.n), 1 - entry, 71)
+  powers.seen_is_at_most(start, entry + 1, 71)
+  powers.seen_is_at_most(ratio(start.d, start.n), 1 - entry, 71)
 }
 
 // Cutting t to a word puts m * c between the numbers that t and t + 1 stand for.
@@ -236,8 +243,8 @@ proof fn parts_add_up(m: Int, reciprocal: Int, entry: Int, t: Int, sum: Int) {
 
   claim is_at_least_exp2(x, low) and is_at_most_exp2(x, high)
 
-  laws.lower_bounds_multiply(start, coarse(entry + 1), reduced(t + 1), coarse(sum + 14), x, high)
-  laws.upper_bounds_multiply(start, coarse(entry - 1), reduced(t), coarse(sum - 11), x, low)
+  powers.lower_bounds_multiply(start, coarse(entry + 1), reduced(t + 1), coarse(sum + 14), x, high)
+  powers.upper_bounds_multiply(start, coarse(entry - 1), reduced(t), coarse(sum - 11), x, low)
 }
 
 // The sum is within 15 of its units, once the half unit is taken off.
@@ -277,11 +284,11 @@ pub proof fn recipe_is_near(bits: U128) {
   leading_zeros_fit(bits)
   pow2_is_power(zeros)
   fraction_is_near(m)
-  laws.whole_exponent(63, zeros)
+  powers.whole_exponent(63, zeros)
   (mantissa, scale, whole) =
     (ratio(m, 1 << 127), ratio(1 << 63, u128.pow2(zeros)), ratio(63 - zeros, 1))
-  laws.lower_bounds_multiply(mantissa, coarse(fraction_recipe(m) - 49), scale, whole, x, high)
-  laws.upper_bounds_multiply(mantissa, coarse(fraction_recipe(m) - 79), scale, whole, x, low)
+  powers.lower_bounds_multiply(mantissa, coarse(fraction_recipe(m) - 49), scale, whole, x, high)
+  powers.upper_bounds_multiply(mantissa, coarse(fraction_recipe(m) - 79), scale, whole, x, low)
 }
 
 // A power of two has a mantissa of 1, whose logarithm comes out as 0.

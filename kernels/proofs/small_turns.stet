@@ -16,8 +16,8 @@ proof fn lies_between_seen(low: Vector, v: Vector, high: Vector, angle: Int) {
 
   bound_is_safe(low, 256, false)
   bound_is_safe(high, 256, true)
-  digits_keep_order(low, v, 256)
-  digits_keep_order(v, high, 256)
+  bits_keep_order(low, v, 256)
+  bits_keep_order(v, high, 256)
 }
 
 // Each rise of 1 turns the vector by very nearly as much as the first did.
@@ -54,10 +54,10 @@ proof fn lies_between_slivers(v: Vector, rise: Int) {
 
   slivers_add_up(rise)
   slivers_add_up(rise + 1)
-  digits_fit(sloped(rise), 256)
-  digits_fit(sloped(rise + 1), 256)
-  digits_keep_order(sloped(rise), v, 256)
-  digits_keep_order(v, sloped(rise + 1), 256)
+  bits_fit(sloped(rise), 256)
+  bits_fit(sloped(rise + 1), 256)
+  bits_keep_order(sloped(rise), v, 256)
+  bits_keep_order(v, sloped(rise + 1), 256)
 }
 
 // Whether the slope is at most 2^-60, and as a count of radians is within `gap` ticks of `angle`.

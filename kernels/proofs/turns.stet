@@ -29,12 +29,12 @@ proof fn square_shows_quadrant(v: Vector) {
   claim v.times(v).is_past_half() == v.is_in_late_quadrant()
 }
 
-proof fn digits_fit(v: Vector, count: Int) {
+proof fn bits_fit(v: Vector, count: Int) {
   require count >= 0
   decreases count
-  claim 0 <= digits(v, count) < 1 << count
+  claim 0 <= angle_bits(v, count) < 1 << count
 
-  if count > 0 { digits_fit(v.times(v), count - 1) }
+  if count > 0 { bits_fit(v.times(v), count - 1) }
 }
 
 proof fn squares_keep_order(v: Vector, w: Vector) {
@@ -46,18 +46,18 @@ proof fn squares_keep_order(v: Vector, w: Vector) {
   prove v.times(v).turn_to(w.times(w)).y == 2 * turn.x * turn.y
 }
 
-proof fn digits_keep_order(v: Vector, w: Vector, count: Int) {
+proof fn bits_keep_order(v: Vector, w: Vector, count: Int) {
   require not v.is_zero(), not w.is_zero(), v.is_no_later(w), count >= 0
   decreases count
-  claim digits(v, count) <= digits(w, count)
+  claim angle_bits(v, count) <= angle_bits(w, count)
 
   if count == 0 { return }
 
   if v.is_past_half() == w.is_past_half() {
     squares_keep_order(v, w)
-    digits_keep_order(v.times(v), w.times(w), count - 1)
+    bits_keep_order(v.times(v), w.times(w), count - 1)
   } else {
-    digits_fit(v.times(v), count - 1)
+    bits_fit(v.times(v), count - 1)
   }
 }
 
@@ -68,8 +68,8 @@ spec fn carry(v: Vector, w: Vector, product: Vector) -> Int {
 
 spec fn quadrant(v: Vector) -> Int { 2 * Int(v.is_past_half()) + Int(v.is_in_late_quadrant()) }
 
-// The first digits add up as they would in long addition.
-proof fn first_digits_add(v: Vector, w: Vector, product: Vector) {
+// The first bits add up as they would in long addition.
+proof fn first_bits_add(v: Vector, w: Vector, product: Vector) {
   require not v.is_zero(), not w.is_zero(), product == v.times(w)
   claim Int(v.is_past_half())
       + Int(w.is_past_half())
@@ -82,18 +82,20 @@ proof fn first_digits_add(v: Vector, w: Vector, product: Vector) {
   prove (quadrant(product) - quadrant(v) - quadrant(w)).floor_mod(4) <= 1
 }
 
-proof fn digits_add(v: Vector, w: Vector, product: Vector, count: Int) {
+proof fn bits_add(v: Vector, w: Vector, product: Vector, count: Int) {
   spec whole_turn = if carry(v, w, product) == 1 { 1 << count } else { 0 }
 
   require not v.is_zero(), not w.is_zero(), product == v.times(w), count >= 0
   decreases count
 
-  claim 0 <= whole_turn + digits(product, count) - digits(v, count) - digits(w, count) <= 1
+  claim 0
+    <= whole_turn + angle_bits(product, count) - angle_bits(v, count) - angle_bits(w, count)
+    <= 1
 
   if count == 0 { return }
 
-  first_digits_add(v, w, product)
-  digits_add(v.times(v), w.times(w), product.times(product), count - 1)
+  first_bits_add(v, w, product)
+  bits_add(v.times(v), w.times(w), product.times(product), count - 1)
 }
 
 pub proof fn gap_widens(v: Vector, angle: Int, gap: Int, other: Int, wider: Int) {
@@ -111,7 +113,7 @@ pub proof fn angles_add(v: Vector, a: Int, v_gap: Int, w: Vector, b: Int, w_gap:
   claim v.times(w).points_at(a + b, v_gap + w_gap + 1)
 
   product_is_not_zero(v, w)
-  digits_add(v, w, v.times(w), 256)
+  bits_add(v, w, v.times(w), 256)
 }
 
 proof fn length_is_ignored(v: Vector, factor: Int) {
@@ -119,10 +121,10 @@ proof fn length_is_ignored(v: Vector, factor: Int) {
 
   require not v.is_zero(), factor > 0
 
-  claim digits(long, 256) == digits(v, 256)
+  claim angle_bits(long, 256) == angle_bits(v, 256)
 
-  digits_keep_order(v, long, 256)
-  digits_keep_order(long, v, 256)
+  bits_keep_order(v, long, 256)
+  bits_keep_order(long, v, 256)
 }
 
 pub proof fn turn_adds(v: Vector, a: Int, v_gap: Int, w: Vector, b: Int, turn_gap: Int) {
@@ -134,19 +136,19 @@ pub proof fn turn_adds(v: Vector, a: Int, v_gap: Int, w: Vector, b: Int, turn_ga
   length_is_ignored(w, v.norm())
 }
 
-proof fn axis_has_no_digits(x: Int, count: Int) {
+proof fn axis_has_no_bits(x: Int, count: Int) {
   require x > 0
   decreases count
-  claim digits(vector(x, 0), count) == 0
+  claim angle_bits(vector(x, 0), count) == 0
 
-  if count > 0 { axis_has_no_digits(x * x, count - 1) }
+  if count > 0 { axis_has_no_bits(x * x, count - 1) }
 }
 
 pub proof fn axis_is_at_zero(x: Int) {
   require x > 0
   claim vector(x, 0).points_at(0, 0)
 
-  axis_has_no_digits(x, 256)
+  axis_has_no_bits(x, 256)
 }
 
 pub proof fn diagonal_is_at_an_eighth(x: Int) {
@@ -155,7 +157,7 @@ pub proof fn diagonal_is_at_an_eighth(x: Int) {
 
   // Two squarings bring it to the negative x axis, and one more to the positive.
   (up, left) = (2 * x * x, -(2 * x * x) * (2 * x * x))
-  axis_has_no_digits(left * left, 253)
+  axis_has_no_bits(left * left, 253)
 }
 
 // Mirroring in the x axis, the diagonal or the y axis takes the angle from 0, 1/4 or 1/2 of a turn.
@@ -165,8 +167,8 @@ pub proof fn mirrors_subtract(v: Vector, angle: Int, gap: Int) {
   claim vector(v.y, v.x).points_at((1 << 254) - angle, gap + 2)
   claim vector(-v.x, v.y).points_at((1 << 255) - angle, gap + 2)
 
-  axis_has_no_digits(v.norm(), 256)
-  digits_add(v, v.mirrored(), vector(v.norm(), 0), 256)
+  axis_has_no_bits(v.norm(), 256)
+  bits_add(v, v.mirrored(), vector(v.norm(), 0), 256)
   prove v.mirrored().points_at(-angle, gap + 1)
   angles_add(v.mirrored(), -angle, gap + 1, vector(0, 1), 1 << 254, 0)
   angles_add(v.mirrored(), -angle, gap + 1, vector(-1, 0), 1 << 255, 0)
@@ -182,13 +184,13 @@ spec fn shortened(v: Vector, is_later: Bool) -> Vector {
   vector((v.x * (1 << 320) + x_extra).floor_div(size), (v.y * (1 << 320) + y_extra).floor_div(size))
 }
 
-// A bound on the digits, from above or from below. Each square is shortened where that errs on the
+// A bound on the bits, from above or from below. Each square is shortened where that errs on the
 // safe side, so the prover can work this out for a constant. That's too slow for a whole table.
-spec fn digits_bound(v: Vector, count: Int, is_above: Bool) -> Int {
+spec fn bits_bound(v: Vector, count: Int, is_above: Bool) -> Int {
   decreases count
 
   if count <= 0 { return 0 }
-  rest = digits_bound(stand_in(v.times(v), is_above), count - 1, is_above)
+  rest = bits_bound(stand_in(v.times(v), is_above), count - 1, is_above)
   (if v.is_past_half() { 1 << (count - 1) } else { 0 }) + rest
 }
 
@@ -205,22 +207,22 @@ proof fn stand_in_is_safe(v: Vector, count: Int, is_later: Bool) {
 
   claim not other.is_zero()
   claim if is_later {
-    digits(v, count) <= digits(other, count)
+    angle_bits(v, count) <= angle_bits(other, count)
   } else {
-    digits(other, count) <= digits(v, count)
+    angle_bits(other, count) <= angle_bits(v, count)
   }
 
   if other == v { return }
-  if is_later { digits_keep_order(v, other, count) } else { digits_keep_order(other, v, count) }
+  if is_later { bits_keep_order(v, other, count) } else { bits_keep_order(other, v, count) }
 }
 
 proof fn bound_is_safe(v: Vector, count: Int, is_above: Bool) {
-  spec bound = digits_bound(v, count, is_above)
+  spec bound = bits_bound(v, count, is_above)
 
   require not v.is_zero(), count >= 0
   decreases count
 
-  claim if is_above { digits(v, count) <= bound } else { bound <= digits(v, count) }
+  claim if is_above { angle_bits(v, count) <= bound } else { bound <= angle_bits(v, count) }
 
   if count > 0 {
     stand_in_is_safe(v.times(v), count - 1, is_above)
@@ -231,8 +233,8 @@ proof fn bound_is_safe(v: Vector, count: Int, is_above: Bool) {
 // Whether those bounds show that the vector points at this angle.
 pub spec fn Vector.is_seen_at(self, angle: Int, gap: Int) -> Bool {
   not @is_zero()
-    and angle - gap <= digits_bound(self, 256, false)
-    and digits_bound(self, 256, true) <= angle + gap
+    and angle - gap <= bits_bound(self, 256, false)
+    and bits_bound(self, 256, true) <= angle + gap
 }
 
 pub proof fn seen_points_at(v: Vector, angle: Int, gap: Int) {
