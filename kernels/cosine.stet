@@ -9,7 +9,7 @@
 // alone wouldn't keep them in order. That's why angles are measured from the peak. Within a step,
 // the result is a constant less two terms, and neither of those ever shrinks as t grows.
 
-part proofs/cosine, proofs/cosine_error
+part proofs/cosine, proofs/cosine_error, proofs/cosine_symmetry
 
 import big { Nat }
 import u128 { U128 }

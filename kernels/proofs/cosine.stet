@@ -1,4 +1,5 @@
-// Why the cosine never rises in the first half turn. This needs nothing about its accuracy.
+// Why the cosine never rises in the first half turn, and so why its sums never wrap. This needs
+// nothing about its accuracy.
 part of cosine
 
 spec fn last_t() -> Int { (1 << 63) - 1 }
@@ -78,25 +79,6 @@ proof fn quarter_never_rises(a: Int, b: Int) {
   }
 }
 
-// The code folds an angle as the recipe does.
-proof fn recipe_folds(fraction: Int, from_peak: Int, angle: Int) {
-  spec size = quarter_recipe(angle * 512)
-
-  require 0 <= fraction < 1 << 64, from_peak == min(fraction, (1 << 64) - fraction)
-  require angle == min(from_peak, (1 << 63) - from_peak)
-
-  claim recipe(fraction) == if from_peak > 1 << 62 { -size } else { size }
-}
-
-proof fn degrees_recipe_folds(units: Int, in_turn: Int, from_peak: Int, angle: Int) {
-  spec size = quarter_recipe(angle * 512 / 360)
-
-  require in_turn == units.floor_mod(360 << 64), from_peak == min(in_turn, (360 << 64) - in_turn)
-  require angle == min(from_peak, (180 << 64) - from_peak)
-
-  claim degrees_recipe(units) == if from_peak > 90 << 64 { -size } else { size }
-}
-
 pub proof fn recipe_rises_to_peak(a: Int, b: Int) {
   require -(1 << 63) <= a <= b <= 0
   claim recipe(a) <= recipe(b)
@@ -104,14 +86,6 @@ pub proof fn recipe_rises_to_peak(a: Int, b: Int) {
   (from_a, from_b) = (-a * 512, -b * 512)
   quarter_never_rises(min(from_b, 1 << 71), min(from_a, 1 << 71))
   quarter_never_rises(min((1 << 72) - from_a, 1 << 71), min((1 << 72) - from_b, 1 << 71))
-}
-
-// The two halves of the fold agree where they meet, so half a turn always negates a cosine.
-pub proof fn recipe_is_symmetric(units: Int) {
-  claim recipe(-units) == recipe(units)
-  claim recipe(units + (1 << 63)) == -recipe(units)
-
-  prove quarter_recipe(1 << 71) == 0
 }
 
 pub proof fn degrees_recipe_rises_to_peak(a: Int, b: Int) {
@@ -122,17 +96,3 @@ pub proof fn degrees_recipe_rises_to_peak(a: Int, b: Int) {
   quarter_never_rises(min(-b, right) * 512 / 360, min(-a, right) * 512 / 360)
   quarter_never_rises(min(straight + a, right) * 512 / 360, min(straight + b, right) * 512 / 360)
 }
-
-pub proof fn degrees_recipe_is_symmetric(units: Int) {
-  claim degrees_recipe(-units) == degrees_recipe(units)
-  claim degrees_recipe(units + (180 << 64)) == -degrees_recipe(units)
-
-  prove quarter_recipe(1 << 71) == 0
-}
-
-pub proof fn degrees_recipe_repeats(a: Int, b: Int) {
-  require (a - b).floor_mod(360 << 64) == 0
-  claim degrees_recipe(a) == degrees_recipe(b)
-}
-
-pub proof fn recipes_agree(units: Int) { claim degrees_recipe(360 * units) == recipe(units) }
