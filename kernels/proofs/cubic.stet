@@ -6,11 +6,6 @@ proof fn product_fits(w: Int, rest: Int) {
   claim 0 <= w * rest / (1 << 64) <= rest
 }
 
-pub proof fn recipe_fits(cubic: Cubic, w: Int) {
-  require 0 <= w <= 1 << 64
-  claim cubic.a - cubic.b <= cubic.recipe(w) <= cubic.a
-}
-
 proof fn product_moves_slowly(v: Int, at_v: Int, w: Int, at_w: Int) {
   require 0 <= v <= w <= 1 << 63, 0 <= at_v, 0 <= at_w <= 1 << 63, is_near(at_v, at_w, w - v)
   claim is_near(v * at_v / (1 << 64), w * at_w / (1 << 64), w - v)
