@@ -144,8 +144,8 @@ given.
 - The text that a format finds for a number is read just as `parse` reads it, and what `parse`
   refuses is refused. Finding that text is only tested.
 
-Stet's claims have no real numbers, so kernels/powers.stet says what a true power is: x is at most
-2^(p / q) when x^q is at most 2^p. In the same way, kernels/turns.stet says what a true angle is:
+Stet's claims have no real numbers, so kernels/definitions/powers.stet says what a true power is: x is at most
+2^(p / q) when x^q is at most 2^p. In the same way, kernels/definitions/turns.stet says what a true angle is:
 each time a vector is squared as a complex number, the half of the plane that it lands in gives one
 more binary digit. The error bounds are stated in those terms.
 

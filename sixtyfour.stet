@@ -19,16 +19,16 @@ part proofs/sixtyfour
 import u128 { U128 }
 import ./kernels/arctangent
 import ./kernels/cosine { quarter_turn }
+import ./kernels/definitions/powers { Ratio, is_at_least_exp2, is_at_most_exp2, ratio }
+import ./kernels/definitions/rounding { is_nearest, nearest_fits }
+import ./kernels/definitions/turns { is_near_cosine, is_near_cosine_of_degrees, is_near_heading }
 import ./kernels/digits { are_digits }
 import ./kernels/exponential
 import ./kernels/hypotenuse
 import ./kernels/logarithm
-import ./kernels/powers { Ratio, is_at_least_exp2, is_at_most_exp2, ratio }
 import ./kernels/products
 import ./kernels/quotient
 import ./kernels/root
-import ./kernels/rounding { is_nearest, nearest_fits }
-import ./kernels/turns { is_near_cosine, is_near_cosine_of_degrees, is_near_heading }
 
 // A signed number from -2^63 to just below 2^63, counted in units of 2^-64. The count is an i128
 // and not a U128 so that `<` puts the negative numbers first.

@@ -11,12 +11,12 @@
 part proofs/arctangent, proofs/arctangent_error
 
 import u128 { U128 }
-import ./bounds { is_near, product_is_bounded }
 import ./cosine { quarter_turn }
 import ./cubic { Cubic, odd_series_loses_little }
+import ./definitions/turns { Curve, Vector, is_near_heading, vector }
+import ./lemmas/bounds { is_near, product_is_bounded }
 import ./quotient
 import ./series
-import ./turns { Curve, Vector, is_near_heading, vector }
 
 // Entry i is the angle of the vector (256, i), in units of 2^-67 turns.
 const step_angles: [u64; 256] = angle_table()

@@ -13,11 +13,11 @@ part proofs/cosine, proofs/cosine_error, proofs/cosine_symmetry
 
 import big { Nat }
 import u128 { U128 }
-import ./bounds { is_near, product_is_bounded }
 import ./cubic { Cubic }
+import ./definitions/turns { Curve, Vector, is_beside_circle, vector }
+import ./lemmas/bounds { is_near, product_is_bounded }
 import ./proofs/polynomials
 import ./series
-import ./turns { Curve, Vector, is_beside_circle, vector }
 
 pub const quarter_turn: u64 = 1 << 62
 

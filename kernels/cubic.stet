@@ -2,7 +2,7 @@
 
 part proofs/cubic
 
-import ./bounds { is_near, product_is_bounded }
+import ./lemmas/bounds { is_near, product_is_bounded }
 import ./proofs/polynomials
 
 // Coefficients that are all in one unit. No sum goes below zero, since none exceeds the one before.

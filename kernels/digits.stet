@@ -2,7 +2,7 @@
 
 part proofs/digits
 
-import ./rounding { is_nearest }
+import ./definitions/rounding { is_nearest }
 
 pub spec fn are_digits(text: [u8]) -> Bool {
   every byte in text { '0' <= byte <= '9' }

@@ -15,8 +15,8 @@ part proofs/exponential, proofs/exponential_error
 
 import big { Nat }
 import u128 { U128 }
-import ./bounds { is_near, pow2_is_power }
-import ./powers { Ratio, is_at_least_exp2, is_at_most_exp2, ratio }
+import ./definitions/powers { Ratio, is_at_least_exp2, is_at_most_exp2, ratio }
+import ./lemmas/bounds { is_near, pow2_is_power }
 import ./proofs/polynomials
 import ./series
 

@@ -1,10 +1,10 @@
 // The square root of a sum of three squares. The sum is kept exactly, in 256 bits, so it can't
 // overflow or lose a short vector.
 
-part hypotenuse_lemmas
+part lemmas/hypotenuse
 
 import u128 { U128 }
-import ./bounds { leading_zeros_fit, pow2_is_power, square, square_grows }
+import ./lemmas/bounds { leading_zeros_fit, pow2_is_power, square, square_grows }
 import ./root
 
 type U256 { high: U128, low: U128 }

@@ -11,8 +11,8 @@
 part proofs/logarithm, proofs/logarithm_error
 
 import u128 { U128 }
-import ./bounds { is_near, leading_zeros_fit, pow2_is_power, product_is_bounded }
-import ./powers { Ratio, is_at_least_exp2, is_at_most_exp2, ratio }
+import ./definitions/powers { Ratio, is_at_least_exp2, is_at_most_exp2, ratio }
+import ./lemmas/bounds { is_near, leading_zeros_fit, pow2_is_power, product_is_bounded }
 import ./proofs/polynomials
 import ./series
 

@@ -1,6 +1,6 @@
 // A product of signed 64.64 numbers, or the sum of two, worked out exactly and rounded once.
 import u128 { U128 }
-import ./rounding { is_nearest, nearest_fits }
+import ./definitions/rounding { is_nearest, nearest_fits }
 
 // A product in units of 2^-128. Only its whole part is signed.
 type Product { whole: i128, fraction: u64, tail: u64 }

@@ -1,7 +1,7 @@
 // Long division of unsigned 64.64 numbers, a word at a time.
 import u128 { U128 }
-import ./bounds { leading_zeros_fit }
-import ./rounding { is_nearest, scaling_keeps_floor, scaling_keeps_nearest }
+import ./definitions/rounding { is_nearest, scaling_keeps_floor, scaling_keeps_nearest }
+import ./lemmas/bounds { leading_zeros_fit }
 
 // Returns n * 2^64 / d rounded to nearest, with ties to even, or none if that needs over 128 bits.
 pub inline fn nearest(n: U128, d: U128) -> U128? {

@@ -1,9 +1,9 @@
 // The square root of an unsigned 64.64 number, by multiplication alone.
-part root_lemmas
+part lemmas/root
 
 import big { Nat }
 import u128 { U128 }
-import ./bounds { is_near, leading_zeros_fit, product_is_bounded, square, square_grows }
+import ./lemmas/bounds { is_near, leading_zeros_fit, product_is_bounded, square, square_grows }
 
 // 1 / sqrt(a) in units of 2^-62, for a from 1/4 to 1 in steps of 1/256. The build works it out.
 const inverse_roots: [u64; 193] = inverse_root_table()

@@ -7,8 +7,8 @@
 
 part proofs/turns, proofs/small_turns
 
-import ./bounds { is_near, square, square_grows }
-import ./proofs/polynomials { is_seen_below, minus, plus, product, shifted, value }
+import ../lemmas/bounds { is_near, square, square_grows }
+import ../proofs/polynomials { is_seen_below, minus, plus, product, shifted, value }
 
 pub spec data Vector { x: Int, y: Int }
 
