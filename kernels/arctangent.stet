@@ -8,7 +8,7 @@
 // The answer is off by under 0.8 of a unit: 0.16 from rounding the slope, 0.08 from the table, 0.03
 // from that polynomial and its argument, and 0.5 from the last rounding.
 
-part proofs/arctangent, proofs/arctangent_error
+part proofs/arctangent, proofs/arctangent_error, tables/arctangent
 
 import u128 { U128 }
 import ./cosine { quarter_turn }
@@ -16,7 +16,7 @@ import ./cubic { Cubic, odd_series_loses_little }
 import ./definitions/turns { Curve, Vector, is_near_heading, vector }
 import ./lemmas/bounds { is_near, product_is_bounded }
 import ./quotient
-import ./series
+import ./tables/series
 
 // Entry i is the angle of the vector (256, i), in units of 2^-67 turns.
 const step_angles: [u64; 256] = angle_table()
@@ -87,19 +87,4 @@ inline fn of_slope(slope: u64) -> u64 {
   // The sum is in units of 2^-74, and the last shift rounds to nearest.
   sum = (i128(step_angles[step]) << 7) + rest.mul_high(terms.at(rest.mul_high(rest)))
   u64((sum + (1 << 9)) >> 10)
-}
-
-fn angle_table() -> [u64; 256] {
-  tau = series.tau()
-  var entries = [u64(0); 256]
-  for i in 0..256 {
-    entries[i] = series.rounded_word(series.divide(series.arctangent(u64(i), 256), tau), 67)
-  }
-
-  entries
-}
-
-fn term(k: Size) -> u64 {
-  turns_per_radian = series.divide(series.one(), series.tau())
-  series.rounded_word(series.divide_by(turns_per_radian, u64(k)).shr(8 * k), 74)
 }

@@ -9,7 +9,7 @@
 // alone wouldn't keep them in order. That's why angles are measured from the peak. Within a step,
 // the result is a constant less two terms, and neither of those ever shrinks as t grows.
 
-part proofs/cosine, proofs/cosine_error, proofs/cosine_symmetry
+part proofs/cosine, proofs/cosine_error, proofs/cosine_symmetry, tables/cosine
 
 import big { Nat }
 import u128 { U128 }
@@ -17,7 +17,7 @@ import ./cubic { Cubic }
 import ./definitions/turns { Curve, Vector, is_beside_circle, vector }
 import ./lemmas/bounds { is_near, product_is_bounded }
 import ./proofs/polynomials
-import ./series
+import ./tables/series
 
 pub const quarter_turn: u64 = 1 << 62
 
@@ -140,26 +140,4 @@ inline fn in_first_quarter(step: Int, t: u64) -> i128 {
     .wrapping_add(u128.mul_wide(sine.high, sine_t).shr(6))
   prove fall.value() == cosine.value() - long_recipe(step, t)
   cosine.wrapping_add(U128 { low: 1 << 62 }).wrapping_sub(fall).shr(63).wrap_to_i128()
-}
-
-fn cosine_table() -> [U128; 257] {
-  step = series.tau().shr(10)
-  var entries = [u128.zero; 257]
-  for i in 0..256 {
-    entries[i] = series.rounded(series.cosine(step.mul(Nat.from_u64(u64(i)))), 127)
-  }
-
-  entries
-}
-
-fn series_terms(first: Size, places: Size) -> Cubic {
-  require first <= 2, places < series.precision
-
-  terms = series.exponential_terms(series.tau().shr(9))
-  Cubic {
-    a: series.rounded_word(terms[first], places),
-    b: series.rounded_word(terms[first + 2], places),
-    c: series.rounded_word(terms[first + 4], places),
-    d: series.rounded_word(terms[first + 6], places),
-  }
 }

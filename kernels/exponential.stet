@@ -11,14 +11,14 @@
 // That's also why the result never decreases. One more unit in the exponent adds over 2^62 units to
 // the true mantissa, which no error can undo, and rounding keeps numbers in order.
 
-part proofs/exponential, proofs/exponential_error
+part proofs/exponential, proofs/exponential_error, tables/exponential
 
 import big { Nat }
 import u128 { U128 }
 import ./definitions/powers { Ratio, is_at_least_exp2, is_at_most_exp2, ratio }
 import ./lemmas/bounds { is_near, pow2_is_power }
 import ./proofs/polynomials
-import ./series
+import ./tables/series
 
 // Entry i is 2^(i / 256), in units of 2^-127.
 const step_powers: [U128; 256] = power_table()
@@ -132,28 +132,4 @@ inline fn scaled(x: U128, factor: u64) -> U128 {
   claim result.value() == x.value() * factor / (1 << 64)
 
   u128.mul_wide(x.high, factor).wrapping_add(U128 { low: x.low.mul_high(factor) })
-}
-
-// Returns the terms of the series for 2^(1 / 256), from the constant 1 to the last that isn't 0.
-fn step_terms() -> List<Nat> { series.exponential_terms(series.ln_two().shr(8)) }
-
-fn power_table() -> [U128; 256] {
-  var step = Nat.zero()
-  for term in step_terms() { step = step.add(term) }
-
-  var entries = [u128.zero; 256], power = series.one()
-  for i in 0..256 {
-    entries[i] = series.rounded(power, 127)
-    power = series.multiply(power, step)
-  }
-
-  entries
-}
-
-fn coefficient_table() -> Coefficients {
-  terms = step_terms()
-  var wide = [u128.zero; 7], narrow = [u64(0); 5]
-  for k in 0..7 { wide[k] = series.rounded(terms[1 + k], 136) }
-  for k in 0..5 { narrow[k] = series.rounded_word(terms[8 + k], 136) }
-  Coefficients { wide, narrow }
 }

@@ -8,13 +8,13 @@
 // 5 from rounding the coefficients and leaving out terms, 8 from the products and 1 from the table.
 // That's 0.12 of the result's unit, and the last rounding adds 0.5.
 
-part proofs/logarithm, proofs/logarithm_error
+part proofs/logarithm, proofs/logarithm_error, tables/logarithm
 
 import u128 { U128 }
 import ./definitions/powers { Ratio, is_at_least_exp2, is_at_most_exp2, ratio }
 import ./lemmas/bounds { is_near, leading_zeros_fit, pow2_is_power, product_is_bounded }
 import ./proofs/polynomials
-import ./series
+import ./tables/series
 
 // `reciprocal` is c in units of 2^-63, and `logarithm` is -log2(c) in units of 2^-71. That
 // has half of the result's unit added to it, so that the last shift rounds to nearest.
@@ -79,31 +79,4 @@ inline fn fraction(m: U128) -> U128 {
   }
 
   step.logarithm.wrapping_add(U128 { low: sum })
-}
-
-fn step_table() -> [Step; 256] {
-  ln_two = series.ln_two()
-  half_unit = U128 { low: 1 << 6 }
-  var entries = [Step { reciprocal: 0, logarithm: u128.zero }; 256]
-  for i in 0..256 {
-    // Rounding c up keeps m * c from falling below 1.
-    reciprocal = u64(((i128(1) << 71) + 255 + i) / (256 + i))
-    logarithm = series.divide(series.ln_ratio(1 << 63, reciprocal), ln_two)
-    entries[i] = Step {
-      reciprocal,
-      logarithm: series.rounded(logarithm, 71).wrapping_add(half_unit),
-    }
-  }
-
-  entries
-}
-
-fn coefficient_table() -> [u64; 8] {
-  log2_of_e = series.divide(series.one(), series.ln_two())
-  var entries = [u64(0); 8]
-  for k in 1..=8 {
-    entries[k - 1] = series.rounded_word(series.divide_by(log2_of_e, u64(k)).shr(8 * k), 71)
-  }
-
-  entries
 }

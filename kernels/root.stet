@@ -1,5 +1,5 @@
 // The square root of an unsigned 64.64 number, by multiplication alone.
-part lemmas/root
+part lemmas/root, tables/root
 
 import big { Nat }
 import u128 { U128 }
@@ -7,16 +7,6 @@ import ./lemmas/bounds { is_near, leading_zeros_fit, product_is_bounded, square,
 
 // 1 / sqrt(a) in units of 2^-62, for a from 1/4 to 1 in steps of 1/256. The build works it out.
 const inverse_roots: [u64; 193] = inverse_root_table()
-
-fn inverse_root_table() -> [u64; 193] {
-  var entries = [u64(0); 193]
-  for i in 0..193 {
-    squared = Nat.from_u64(1).shl(132).div_rem(Nat.from_u64(u64(64 + i))) else panic("not zero")
-    entries[i] = squared.quotient.sqrt().to_u64() else panic("an entry is at most 2^63")
-  }
-
-  entries
-}
 
 // Returns the square root of x * 2^64, rounded down.
 pub inline fn floor(x: U128) -> U128 {
