@@ -1,5 +1,4 @@
-// Words and lemmas for the kernels' proofs about errors. A `proved require` uses these words, so
-// they can't go in proofs/, or a published release wouldn't pass its proofs on.
+// Words and lemmas for the kernels' proofs about errors.
 import u128 { U128 }
 
 // Whether `a` and `b` are at most `gap` apart.

@@ -1,4 +1,4 @@
-// Why a length is right. Like root.stet here, and for the same reason, this isn't in proofs/.
+// Why a length is right.
 part of hypotenuse
 
 // A shift by one less than the fewest leading zeros leaves every part below 2^127, and brings the

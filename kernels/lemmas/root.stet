@@ -1,7 +1,4 @@
 // Why the square root is right. Each lemma bounds the error of one stage of `estimate`.
-//
-// These aren't in proofs/, which a program that trusts the package doesn't load. It needs them for
-// its own `claim never panics`.
 part of root
 
 // a * inverse^2 should be 1. Along a line between two entries that's a cubic, which is a weighted
